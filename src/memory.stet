@@ -1,0 +1,34 @@
+// What the controller keeps through a power cut: the failed attempts, the lockout and the starts.
+import ./starts { Failure, Ring, Start }
+
+const max_attempts = 5
+
+pub type Attempts = Int where 1 <= it <= max_attempts
+type FailedAttempts = Int where 0 <= it < max_attempts
+
+pub type Latch = open(failed: FailedAttempts) | locked(cause: Failure)
+
+pub type Memory { pub readonly latch: Latch, pub readonly starts: Ring }
+
+pub fn Memory.new() -> Memory { Memory { latch: :open(0), starts: Ring.new() } }
+
+pub fn Memory.is_locked(self) -> Bool { @latch is :locked(_) }
+
+pub fn Memory.record_success(edit self, start: Start) { @starts.push(start) }
+
+// Uses up an attempt, and locks out if it was the last or the failure is dangerous.
+pub fn Memory.record_failure(edit self, start: Start, failure: Failure, allowed: Attempts) {
+  @starts.push(Start { ..start, failure })
+  @latch = match @latch {
+    :open(failed) if failed + 1 < allowed and not failure.is_dangerous => :open(failed + 1)
+    else => :locked(failure)
+  }
+}
+
+// Gives the attempts back after a good burn. It can't end a lockout.
+pub fn Memory.restore_attempts(edit self) {
+  if not @is_locked() { @latch = :open(0) }
+}
+
+// The starts are kept, since the repairs desk still needs them after a tenant has tried a reset.
+pub fn Memory.reset(edit self) { @latch = :open(0) }

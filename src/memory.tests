@@ -1,0 +1,38 @@
+test "the last allowed attempt locks out, and no earlier one does" (allowed: Attempts) {
+  var memory = Memory.new()
+  for failed in 0..allowed {
+    expect memory.latch == :open(failed)
+    memory.record_failure(Start {}, :no_flame, allowed)
+  }
+
+  expect memory.latch == :locked(:no_flame)
+}
+
+test "a leak or a false flame locks out at once" {
+  failure = each(Failure.wont_vent, Failure.inlet_leak, Failure.outlet_leak, Failure.false_flame)
+  var memory = Memory.new()
+  memory.record_failure(Start {}, failure, 5)
+  expect memory.latch == :locked(failure)
+}
+
+test "a good burn gives the attempts back, but only a reset ends a lockout" {
+  var memory = Memory.new()
+  memory.record_failure(Start {}, :no_air, 2)
+  memory.restore_attempts()
+  expect memory.latch == :open(0)
+
+  memory.record_failure(Start {}, :inlet_leak, 2)
+  memory.restore_attempts()
+  expect memory.is_locked()
+
+  memory.reset()
+  expect memory.latch == :open(0)
+  expect memory.starts.newest_first().filter_map(start => start.failure) == [:inlet_leak, :no_air]
+}
+
+test "lowering the allowance below the failures so far locks out at the next one" {
+  var memory = Memory.new()
+  for _ in 0..3 { memory.record_failure(Start {}, :no_flame, 5) }
+  memory.record_failure(Start {}, :no_flame, 2)
+  expect memory.is_locked()
+}
