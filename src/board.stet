@@ -1,0 +1,21 @@
+// The wires between the controller and the boiler.
+import ./flame { Rod }
+
+pub data Inputs {
+  demand: Bool = false,
+  reset_button: Bool = false,
+  fan_at_speed: Bool = false,
+  air_switch: Bool = false,  // Closed by the air that the fan moves through the flue.
+  gas_switch: Bool = false,  // Closed by pressure in the space between the two valves.
+  rod: Rod = Rod {},
+}
+
+// The valves are in series: gas passes the inlet valve and then the outlet valve.
+pub data Outputs {
+  fan: Bool = false,
+  igniter: Bool = false,
+  inlet: Bool = false,
+  outlet: Bool = false,
+}
+
+pub fn Outputs.feeds_burner(self) -> Bool { @inlet and @outlet }

@@ -1,0 +1,71 @@
+const blowing = Inputs { demand: true, fan_at_speed: true, air_switch: true }
+const pressed = Inputs { ..blowing, gas_switch: true }
+
+fn verdict_of(
+  phase: Phase,
+  ticks: Ticks,
+  inputs: Inputs,
+  signal: Signal = :dark,
+  dark_ticks: Ticks = 0,
+) -> Verdict {
+  Situation { phase, ticks, dark_ticks, inputs, signal }.verdict(Settings {})
+}
+
+test "every sensor has to be at rest before the fan starts" {
+  expect verdict_of(:rest_check, 29, blowing) == :stay
+  expect verdict_of(:rest_check, 30, Inputs {}) == :go(:fan_check)
+  expect verdict_of(:rest_check, 30, Inputs { fan_at_speed: true }) == :abort(:fan_wont_stop)
+  expect verdict_of(:rest_check, 30, Inputs { air_switch: true }) == :abort(:air_wont_open)
+  expect verdict_of(:rest_check, 30, Inputs {}, :leakage) == :abort(:leakage)
+}
+
+test "the fan and the air switch each get five seconds" {
+  expect verdict_of(:fan_check, 49, Inputs {}) == :stay
+  expect verdict_of(:fan_check, 50, Inputs {}) == :abort(:no_fan)
+  expect verdict_of(:fan_check, 50, blowing) == :go(:air_check)
+  expect verdict_of(:air_check, 49, Inputs { fan_at_speed: true }) == :stay
+  expect verdict_of(:air_check, 50, Inputs { fan_at_speed: true }) == :abort(:no_air)
+  expect verdict_of(:air_check, 1, blowing) == :go(:vent)
+}
+
+test "the gas switch has to move both ways, and each valve has to hold" {
+  expect verdict_of(:vent, 29, pressed) == :stay
+  expect verdict_of(:vent, 30, pressed) == :abort(:wont_vent)
+  expect verdict_of(:vent, 30, blowing) == :go(:inlet_test)
+  expect verdict_of(:inlet_test, 40, pressed) == :abort(:inlet_leak)
+  expect verdict_of(:inlet_test, 40, blowing) == :go(:fill)
+  expect verdict_of(:fill, 30, blowing) == :abort(:no_gas)
+  expect verdict_of(:fill, 30, pressed) == :go(:outlet_test)
+  expect verdict_of(:outlet_test, 40, blowing) == :abort(:outlet_leak)
+  expect verdict_of(:outlet_test, 40, pressed) == :go(:purge)
+}
+
+test "losing the air on the purge's last tick stops the start" {
+  expect verdict_of(:purge, 149, pressed) == :stay
+  expect verdict_of(:purge, 150, pressed) == :go(:spark)
+  expect verdict_of(:purge, 150, Inputs { ..pressed, air_switch: false }) == :abort(:air_lost)
+  expect verdict_of(:purge, 150, Inputs { ..pressed, fan_at_speed: false }) == :abort(:no_fan)
+}
+
+test "a trial that doesn't light says what the rod showed" {
+  expect verdict_of(:trial, 29, pressed) == :stay
+  expect verdict_of(:trial, 30, pressed, :flame) == :go(:settle)
+  expect verdict_of(:trial, 30, pressed) == :abort(:no_flame)
+  expect verdict_of(:trial, 30, pressed, :faint) == :abort(:faint_flame)
+  expect verdict_of(:trial, 30, pressed, :leakage) == :abort(:leakage)
+}
+
+test "a flame may flicker only once it has settled" {
+  phase = each(Phase.burning, Phase.steady)
+  expect verdict_of(:settle, 9, pressed, dark_ticks: 1) == :abort(:flame_lost)
+  expect verdict_of(phase, 9, pressed, dark_ticks: 7) == :stay
+  expect verdict_of(phase, 9, pressed, dark_ticks: 8) == :abort(:flame_lost)
+  expect verdict_of(phase, 9, blowing, :flame) == :abort(:gas_lost)
+}
+
+test "a flame with the gas off is false in every phase, after two seconds of lingering" {
+  phase = each(Phase.all)
+  has_gas = phase is :trial | :settle | :burning | :steady
+  expect (verdict_of(phase, 21, pressed, :flame) == :abort(:false_flame)) == not has_gas
+  expect verdict_of(:post_purge, 20, pressed, :flame) == :stay
+}
