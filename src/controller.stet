@@ -1,0 +1,100 @@
+// Steps through the start sequence, one tick at a time. It uses no ports and no heap.
+import ./board { Inputs, Outputs }
+import ./memory { Memory }
+import ./sequence { Phase, Settings, Situation }
+import ./starts { Failure, Start, Ticks }
+
+pub type Event = entered(Phase) | failed(Failure)
+
+pub type Controller {
+  pub readonly settings: Settings,
+  pub readonly memory: Memory,
+  pub readonly phase: Phase = :post_purge,
+  pub readonly ticks: Ticks = 0,
+  pub readonly dark_ticks: Ticks = 0,
+  start: Start = Start {},  // The start that's under way. It joins the ring when it ends.
+}
+
+// It begins with a post-purge, since a power cut may have left unburnt gas behind.
+pub fn Controller.power_up(settings: Settings, memory: Memory) -> Controller {
+  Controller { settings, memory }
+}
+
+pub fn Controller.outputs(self) -> Outputs { @phase.outputs() }
+
+// The memory to wake up with if the power fails now. An ignition is written down as failed before
+// it begins, and is only forgiven once its flame has settled, so a power cut can't hide an attempt.
+pub fn Controller.saved(self) -> Memory {
+  var memory = @memory
+  match @phase.stage {
+    :idle | :proving => {}
+    :igniting => memory.record_failure(@start, :cut_short, @settings.attempts)
+    :alight => memory.record_success(@start)
+  }
+
+  memory
+}
+
+// Takes this tick's readings, and says what changed. The caller then drives `outputs()`.
+pub fn Controller.tick(edit self, inputs: Inputs) -> Event? {
+  signal = inputs.rod.signal()
+
+  // Standby and a steady flame have no end, and no check looks as far as the counter's limit.
+  @ticks = @ticks.saturating_add(1)
+  is_dark = @outputs().feeds_burner() and signal != :flame
+  @dark_ticks = if is_dark { @dark_ticks + 1 } else { 0 }
+  if @phase == :fill and inputs.gas_switch and @start.gas_ticks is none {
+    @start.gas_ticks = @ticks
+  }
+
+  situation = Situation { phase: @phase, ticks: @ticks, dark_ticks: @dark_ticks, inputs, signal }
+  match situation.verdict(@settings) {
+    // The first report of a false flame is enough, or it would fill the ring.
+    :abort(:false_flame) if @memory.latch == :locked(:false_flame) => none
+    :abort(failure) => @give_up(failure)
+    _ if not inputs.demand and @phase.stage != :idle => @end_demand()
+    :go(:rest_check) if @memory.is_locked() => none
+    :go(next) => @advance(next, inputs)
+    :stay => none
+  }
+}
+
+fn Controller.advance(edit self, next: Phase, inputs: Inputs) -> Event {
+  match @phase {
+    :rest_check => @start.leakage = inputs.rod.reverse
+    :fan_check => @start.fan_ticks = @ticks
+    :air_check => @start.air_ticks = @ticks
+    :trial => @start.light_ticks = @ticks
+    :settle => @start.flame = inputs.rod.one_way()
+    :burning => @memory.restore_attempts()
+    else => {}
+  }
+
+  @enter(next)
+  :entered(next)
+}
+
+fn Controller.give_up(edit self, failure: Failure) -> Event {
+  @memory.record_failure(@start, failure, @settings.attempts)
+  @shut_down()
+  :failed(failure)
+}
+
+// Leaves the same record as a power cut would, but a burn that met the demand was a good one.
+fn Controller.end_demand(edit self) -> Event {
+  stage = @phase.stage
+  @memory = @saved()
+  if stage == :alight { @memory.restore_attempts() }
+  @shut_down()
+  if stage == :igniting { :failed(:cut_short) } else { :entered(:post_purge) }
+}
+
+fn Controller.shut_down(edit self) {
+  @start = Start {}
+  @enter(:post_purge)
+}
+
+fn Controller.enter(edit self, phase: Phase) {
+  @phase = phase
+  @ticks = 0
+}

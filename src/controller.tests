@@ -1,0 +1,98 @@
+import ./flame { Rod }
+
+// What a sound boiler that answers at once would show in this phase.
+fn sound_inputs(phase: Phase) -> Inputs {
+  outputs = phase.outputs()
+  Inputs {
+    demand: true,
+    fan_at_speed: outputs.fan,
+    air_switch: outputs.fan,
+    gas_switch: phase is not (:vent | :inlet_test),
+    rod: if outputs.feeds_burner() { Rod { forward: 50, reverse: 2 } } else { Rod {} },
+  }
+}
+
+fn Controller.run_to(edit self, phase: Phase) {
+  for _ in 0..2000 {
+    if @phase == phase { return }
+    _ = @tick(sound_inputs(@phase))
+  }
+
+  panic("it never reached {phase}")
+}
+
+fn controller_at(phase: Phase, settings: Settings = Settings {}) -> Controller {
+  var controller = Controller.power_up(settings, Memory.new())
+  controller.run_to(phase)
+  controller
+}
+
+fn Controller.tick_dark(edit self) -> Event? {
+  @tick(Inputs { ..sound_inputs(@phase), rod: Rod {} })
+}
+
+test "a sound start passes through each phase once, and is timed" {
+  var controller = controller_at(:standby), phases = List<Phase>()
+  for _ in 0..2000 {
+    if controller.tick(sound_inputs(controller.phase)) is some(:entered(phase)) {
+      phases.push(phase)
+    }
+  }
+
+  expect phases == Phase.all.filter(phase => phase is not (:standby | :post_purge))
+  expect controller.saved().starts.newest_first()
+    == [Start { fan_ticks: 1, air_ticks: 1, gas_ticks: 1, light_ticks: 1, flame: 48, leakage: 0 }]
+}
+
+test "a lost flame shuts both valves on the set tick" (settings: Settings) {
+  var controller = controller_at(:burning, Settings { ..settings, purge: 100 })
+  for _ in 1..settings.flame_loss { expect controller.tick_dark() is none }
+  expect controller.tick_dark() == :failed(:flame_lost)
+  expect controller.outputs() == Outputs { fan: true }
+}
+
+test "a flame that keeps going out uses up the attempts, and nothing starts again" {
+  var controller = controller_at(:standby)
+  for _ in 0..3 {
+    controller.run_to(:burning)
+    for _ in 0..8 { _ = controller.tick_dark() }
+  }
+
+  expect controller.memory.latch == :locked(:flame_lost)
+  controller.run_to(:standby)
+  for _ in 0..70_000 { expect controller.tick(sound_inputs(:standby)) is none }
+}
+
+test "a power cut during ignition uses an attempt, and at any other time it doesn't" {
+  phase = each(Phase.all)
+  failed = if phase is :spark | :trial | :settle { 1 } else { 0 }
+  expect controller_at(phase).saved().latch == :open(failed)
+}
+
+test "the end of the demand stops any phase, and uses an attempt only during ignition" {
+  phase = each(Phase.all.filter(phase => phase != :standby))
+  var controller = controller_at(phase)
+  _ = controller.tick(Inputs { ..sound_inputs(phase), demand: false })
+  expect controller.outputs() == Outputs { fan: true }
+  expect controller.memory.latch == :open(if phase is :spark | :trial | :settle { 1 } else { 0 })
+}
+
+test "a minute of flame, or a demand that's met, gives the attempts back" {
+  var controller = Controller.power_up(Settings {}, controller_at(:trial).saved())
+  controller.run_to(:burning)
+  expect controller.saved().latch == :open(1)
+  if each(true, false) {
+    controller.run_to(:steady)
+  } else {
+    _ = controller.tick(Inputs { ..sound_inputs(:burning), demand: false })
+  }
+
+  expect controller.saved().latch == :open(0)
+}
+
+test "a false flame is recorded once, and keeps the fan running" {
+  var controller = controller_at(:standby)
+  for _ in 0..500 { _ = controller.tick(Inputs { rod: Rod { forward: 50 } }) }
+  expect controller.memory.starts.newest_first() == [Start { failure: :false_flame }]
+  expect controller.outputs() == Outputs { fan: true }
+}
