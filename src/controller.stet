@@ -1,10 +1,11 @@
 // Steps through the start sequence, one tick at a time. It uses no ports and no heap.
 import ./board { Inputs, Outputs }
+import ./button { Button }
 import ./memory { Memory }
 import ./sequence { Phase, Settings, Situation }
 import ./starts { Failure, Start, Ticks }
 
-pub type Event = entered(Phase) | failed(Failure)
+pub type Event = entered(Phase) | failed(Failure) | reset
 
 pub type Controller {
   pub readonly settings: Settings,
@@ -12,6 +13,7 @@ pub type Controller {
   pub readonly phase: Phase = :post_purge,
   pub readonly ticks: Ticks = 0,
   pub readonly dark_ticks: Ticks = 0,
+  pub readonly button: Button = :unproven,
   start: Start = Start {},  // The start that's under way. It joins the ring when it ends.
 }
 
@@ -47,15 +49,19 @@ pub fn Controller.tick(edit self, inputs: Inputs) -> Event? {
     @start.gas_ticks = @ticks
   }
 
+  // Only a press that begins during the lockout can end it.
+  if not @memory.is_locked() { @button = :unproven }
+  is_reset = @memory.is_locked() and @button.sample(inputs.reset_button)
+
   situation = Situation { phase: @phase, ticks: @ticks, dark_ticks: @dark_ticks, inputs, signal }
   match situation.verdict(@settings) {
-    // The first report of a false flame is enough, or it would fill the ring.
-    :abort(:false_flame) if @memory.latch == :locked(:false_flame) => none
-    :abort(failure) => @give_up(failure)
+    // A false flame goes on through its own lockout, and mustn't fill the ring.
+    :abort(failure) if @memory.latch != :locked(failure) => @give_up(failure)
+    _ if is_reset => @reset()
     _ if not inputs.demand and @phase.stage != :idle => @end_demand()
     :go(:rest_check) if @memory.is_locked() => none
     :go(next) => @advance(next, inputs)
-    :stay => none
+    :stay | :abort(_) => none
   }
 }
 
@@ -87,6 +93,11 @@ fn Controller.end_demand(edit self) -> Event {
   if stage == :alight { @memory.restore_attempts() }
   @shut_down()
   if stage == :igniting { :failed(:cut_short) } else { :entered(:post_purge) }
+}
+
+fn Controller.reset(edit self) -> Event {
+  @memory.reset()
+  :reset
 }
 
 fn Controller.shut_down(edit self) {

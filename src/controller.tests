@@ -96,3 +96,37 @@ test "a false flame is recorded once, and keeps the fan running" {
   expect controller.memory.starts.newest_first() == [Start { failure: :false_flame }]
   expect controller.outputs() == Outputs { fan: true }
 }
+
+fn locked_controller() -> Controller {
+  var memory = Memory.new()
+  memory.record_failure(Start {}, :inlet_leak, 3)
+  Controller.power_up(Settings {}, memory)
+}
+
+fn Controller.hold_button(edit self, ticks: Int) {
+  for _ in 0..ticks { _ = @tick(Inputs { reset_button: true }) }
+}
+
+test "a deliberate press ends a lockout, and the boiler can light again" {
+  var controller = locked_controller()
+  _ = controller.tick(Inputs {})
+  controller.hold_button(30)
+  expect controller.memory.is_locked()
+  expect controller.tick(Inputs {}) == :reset
+  controller.run_to(:burning)
+}
+
+test "a button that's down at power-up doesn't reset" {
+  var controller = locked_controller()
+  controller.hold_button(50)
+  _ = controller.tick(Inputs {})
+  expect controller.memory.is_locked()
+}
+
+test "a press before the lockout gives no attempts back" {
+  var controller = Controller.power_up(Settings {}, controller_at(:trial).saved())
+  _ = controller.tick(Inputs {})
+  controller.hold_button(50)
+  _ = controller.tick(Inputs {})
+  expect controller.memory.latch == :open(1)
+}
