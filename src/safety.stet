@@ -1,0 +1,172 @@
+// The safety rules, proved for any readings in any order, with power cuts between any two ticks.
+//
+// A witness stands at the wires and keeps its own counts. It knows nothing of the controller's
+// phases or timers, and the rules are claims about what it sees. The program never runs this code.
+import ./board { Inputs, Outputs }
+import ./controller { Controller }
+import ./memory { Memory }
+import ./sequence { Settings }
+
+// Each count but `ignitions` is of ticks in a row, up to the latest.
+spec data Witness {
+  driven: Outputs = Outputs {},
+  was_still: Bool = false,    // Both air sensors were off, just before the fan was switched on.
+  purged: Int = 0,            // Proven airflow, with both valves shut.
+  low: Int = 0,               // No pressure between the shut valves.
+  high: Int = 0,              // Pressure between the shut valves.
+  inlet_held: Bool = false,   // `low` has reached four seconds in this start.
+  outlet_held: Bool = false,  // So has `high`.
+  dark: Int = 0,              // Gas at the burner, and no flame.
+  lit: Int = 0,               // Gas at the burner, and a flame with no spark.
+  has_lit: Bool = false,      // There has been a flame since the gas came on.
+  ignitions: Int = 0,         // Since the last deliberate press, or three seconds of `lit`.
+  was_up: Bool = false,       // The button has been up since the power came on.
+  held: Int = 0,              // The button down, after it was up.
+}
+
+spec fn Witness.sees_deliberate_press(self, inputs: Inputs) -> Bool {
+  30 <= @held <= 100 and not inputs.reset_button
+}
+
+spec fn Witness.sensing(self, inputs: Inputs) -> Witness {
+  has_gas = @driven.inlet and @driven.outlet
+  is_shut = not @driven.inlet and not @driven.outlet
+  has_flame = inputs.rod.signal() == :flame
+  has_air = @was_still and @driven.fan and inputs.fan_at_speed and inputs.air_switch
+  is_same_start = @driven.fan and not has_gas
+  low = if is_shut and not inputs.gas_switch { @low + 1 } else { 0 }
+  high = if is_shut and inputs.gas_switch { @high + 1 } else { 0 }
+  lit = if has_gas and has_flame and not @driven.igniter { @lit + 1 } else { 0 }
+  Witness {
+    driven: @driven,
+    was_still: if @driven.fan {
+      @was_still
+    } else {
+      not (inputs.fan_at_speed or inputs.air_switch)
+    },
+    purged: if has_air and is_shut { @purged + 1 } else { 0 },
+    low,
+    high,
+    inlet_held: is_same_start and (@inlet_held or low >= 40),
+    outlet_held: is_same_start and (@outlet_held or high >= 40),
+    dark: if has_gas and not has_flame { @dark + 1 } else { 0 },
+    lit,
+    has_lit: has_gas and (@has_lit or has_flame),
+    ignitions: if lit >= 30 or @sees_deliberate_press(inputs) { 0 } else { @ignitions },
+    was_up: @was_up or not inputs.reset_button,
+    held: if inputs.reset_button and @was_up { @held + 1 } else { 0 },
+  }
+}
+
+spec fn Witness.driving(self, outputs: Outputs) -> Witness {
+  begins = outputs.igniter and not @driven.igniter
+  Witness { ..self, driven: outputs, ignitions: if begins { @ignitions + 1 } else { @ignitions } }
+}
+
+pub type Watched { controller: Controller, witness: ProofOnly<Witness> }
+  // **Attempts.** There are never more ignitions in a row than are allowed, whatever the power
+  // does, and from the moment that the last one begins, a power cut leaves a lockout.
+  claim @witness.ignitions <= @controller.settings.attempts
+  claim if @witness.ignitions == @controller.settings.attempts { @controller.saved().is_locked() }
+
+  // **Lockout.** A boiler that's locked out has both valves shut and no spark.
+  claim if @controller.memory.is_locked() {
+    not (@witness.driven.inlet or @witness.driven.outlet or @witness.driven.igniter)
+  }
+
+  // The rest tie the controller's state to the witness's, to carry the proof from tick to tick.
+  claim @witness.driven == @controller.outputs()
+  claim counts_agree(@controller, @witness)
+  claim attempts_agree(@controller, @witness)
+  claim button_agrees(@controller, @witness)
+
+pub fn Watched.new(settings: Settings, memory: Memory) -> Watched {
+  controller = Controller.power_up(settings, memory)
+  Watched { controller, witness: proof_only(Witness { driven: controller.outputs() }) }
+}
+
+pub fn Watched.tick(edit self, inputs: Inputs) {
+  spec settings = (old @controller).settings
+  spec seen = (old @witness).sensing(inputs)
+
+  // **Purge.** The spark begins only after a full purge with proven airflow, and so does the gas.
+  claim if @witness.driven.igniter and not seen.driven.igniter { seen.purged >= settings.purge }
+  claim if @witness.driven.feeds_burner() and not seen.driven.feeds_burner() {
+    seen.purged >= settings.purge
+  }
+
+  // **Air.** No valve is open and there's no spark on a tick without airflow.
+  claim if @witness.driven.inlet or @witness.driven.outlet or @witness.driven.igniter {
+    @witness.driven.fan and seen.was_still and inputs.fan_at_speed and inputs.air_switch
+  }
+
+  // **Valves.** Gas reaches the burner only once each valve has held, and never onto a false flame.
+  claim if @witness.driven.feeds_burner() and not seen.driven.feeds_burner() {
+    seen.inlet_held and seen.outlet_held and inputs.rod.signal() != :flame
+  }
+
+  // **Flame.** Both valves shut within the set ticks of losing a flame, or within three seconds if
+  // there never was one, and the spark stops too.
+  claim if seen.dark >= (if seen.has_lit { settings.flame_loss } else { 30 }) {
+    not (@witness.driven.inlet or @witness.driven.outlet or @witness.driven.igniter)
+  }
+
+  // **Reset.** Only a deliberate press ends a lockout.
+  claim if (old @controller).memory.is_locked() and not @controller.memory.is_locked() {
+    (old @witness).sees_deliberate_press(inputs)
+  }
+
+  claim @controller.settings == settings
+
+  _ = @controller.tick(inputs)
+  @witness = proof_only(@witness.sensing(inputs).driving(@controller.outputs()))
+}
+
+// Only the saved memory is left. The witness starts again too, but remembers the ignitions.
+pub fn Watched.cut_power(edit self) {
+  // **Power cuts.** A lockout survives.
+  claim if (old @controller).memory.is_locked() { @controller.memory.is_locked() }
+
+  @controller = Controller.power_up(@controller.settings, @controller.saved())
+  @witness = proof_only(Witness { driven: @controller.outputs(), ignitions: @witness.ignitions })
+}
+
+spec fn counts_agree(controller: Controller, witness: Witness) -> Bool {
+  ticks = controller.ticks
+  valves_held = witness.inlet_held and witness.outlet_held
+  is_supervised = witness.dark == controller.dark_ticks
+  witness.purged >= 0
+    and witness.low >= 0
+    and witness.high >= 0
+    and witness.lit >= 0
+    and match controller.phase {
+      :standby | :rest_check | :post_purge => true
+      :fan_check | :air_check | :vent => witness.was_still
+      :inlet_test => witness.was_still and witness.low >= ticks
+      :fill => witness.was_still and witness.inlet_held
+      :outlet_test => witness.was_still and witness.inlet_held and witness.high >= ticks
+      :purge => witness.was_still and valves_held and witness.purged >= ticks
+      :spark => witness.was_still and valves_held and witness.purged >= controller.settings.purge
+      :trial =>
+        witness.was_still and not witness.has_lit and witness.dark == ticks and is_supervised
+      :settle => witness.was_still and witness.has_lit and witness.lit >= ticks and is_supervised
+      :burning | :steady => witness.was_still and witness.has_lit and is_supervised
+    }
+}
+
+spec fn attempts_agree(controller: Controller, witness: Witness) -> Bool {
+  :open(failed) = controller.memory.latch else return controller.phase.stage == :idle
+  match controller.phase.stage {
+    :idle | :proving => witness.ignitions <= failed
+    :igniting => witness.ignitions <= failed + 1
+    :alight => witness.ignitions == 0
+  }
+}
+
+spec fn button_agrees(controller: Controller, witness: Witness) -> Bool {
+  match controller.button {
+    :unproven => true
+    :up => witness.was_up and witness.held == 0
+    :down(held) => witness.was_up and witness.held == held
+  }
+}
