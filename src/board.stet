@@ -19,3 +19,11 @@ pub data Outputs {
 }
 
 pub fn Outputs.feeds_burner(self) -> Bool { @inlet and @outlet }
+
+pub port Board {
+  // Lets one tick pass, and then reads the sensors.
+  next_tick() -> Inputs
+
+  // The outputs stay as they are until the next call.
+  drive(outputs: Outputs)
+}

@@ -39,6 +39,16 @@ pub fn Controller.saved(self) -> Memory {
 
 // Takes this tick's readings, and says what changed. The caller then drives `outputs()`.
 pub fn Controller.tick(edit self, inputs: Inputs) -> Event? {
+  // The memory only needs storing after an event.
+  claim if result is none { @saved() == (old self).saved() }
+
+  // Every failure uses up an attempt or locks out, and the last allowed one locks out.
+  claim if result is some(:failed(_)) and @memory.latch is :open(failed) {
+    (old @memory).latch == :open(failed - 1) and failed < @settings.attempts
+  }
+
+  claim never allocates
+
   signal = inputs.rod.signal()
 
   // Standby and a steady flame have no end, and no check looks as far as the counter's limit.

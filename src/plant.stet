@@ -1,7 +1,7 @@
 // The invented boiler: a fan, a flue, two gas valves, a burner and their sensors, with faults.
 //
 // Speeds and pressures are in thousandths of what a sound boiler reaches.
-import ./board { Inputs, Outputs }
+import ./board { Board, Inputs, Outputs }
 import ./flame { Rod }
 
 pub type Percent = Int where 0 <= it <= 100
@@ -34,6 +34,7 @@ const linger_ticks = 3
 pub type Plant {
   pub demand: Bool = false,
   pub reset_button: Bool = false,
+  pub outputs: Outputs = Outputs {},
   faults: [Percent; fault_count] = [0; fault_count],
   fan_speed: Level = 0,
   air_pressure: Level = 0,
@@ -60,10 +61,18 @@ pub fn Plant.inputs(self) -> Inputs {
 }
 
 // Lets one tick pass.
-pub fn Plant.advance(edit self, outputs: Outputs) {
-  @move_air(outputs.fan)
-  gas_flow = @move_gas(outputs)
-  @burn(gas_flow, outputs.igniter)
+pub fn Plant.advance(edit self) {
+  @move_air()
+  @burn(@move_gas())
+}
+
+pub Plant is Board {
+  fn next_tick(edit self) -> Inputs {
+    @advance()
+    @inputs()
+  }
+
+  fn drive(edit self, outputs: Outputs) { @outputs = outputs }
 }
 
 fn Plant.degree(self, fault: Fault) -> Percent { @faults[Int(fault)] }
@@ -88,8 +97,8 @@ fn Plant.rod(self) -> Rod {
 }
 
 // Wear slows the fan's run-up. A blockage slows the pressure's rise, and at worst halves it.
-fn Plant.move_air(edit self, is_fan_on: Bool) {
-  run_up = if is_fan_on { @reduced(50, :fan_worn) } else { 0 }
+fn Plant.move_air(edit self) {
+  run_up = if @outputs.fan { @reduced(50, :fan_worn) } else { 0 }
   @fan_speed = if run_up > 0 { min(@fan_speed + run_up, 1000) } else { max(@fan_speed - 40, 0) }
   ceiling = (@fan_speed + @reduced(@fan_speed, :flue_blocked)) / 2
   @air_pressure = min(@air_pressure + @reduced(25, :flue_blocked), ceiling)
@@ -97,9 +106,9 @@ fn Plant.move_air(edit self, is_fan_on: Bool) {
 
 // Each valve passes so many thousandths of the pressure across it in a tick. Returns the flow to
 // the burner.
-fn Plant.move_gas(edit self, outputs: Outputs) -> Level {
-  is_inlet_open = outputs.inlet and not @has(:inlet_stuck_shut)
-  is_outlet_open = outputs.outlet and not @has(:outlet_stuck_shut)
+fn Plant.move_gas(edit self) -> Level {
+  is_inlet_open = @outputs.inlet and not @has(:inlet_stuck_shut)
+  is_outlet_open = @outputs.outlet and not @has(:outlet_stuck_shut)
   inlet = if is_inlet_open { 150 } else if @has(:inlet_leak) { 40 } else { 0 }
   outlet = if is_outlet_open { 75 } else if @has(:outlet_leak) { 25 } else { 0 }
   flow_in = (@reduced(1000, :gas_low) - @gas_pressure) * inlet / 1000
@@ -109,9 +118,9 @@ fn Plant.move_gas(edit self, outputs: Outputs) -> Level {
 }
 
 // A worn igniter needs longer to light the gas, and a draught blows out any flame.
-fn Plant.burn(edit self, gas_flow: Level, is_igniter_on: Bool) {
+fn Plant.burn(edit self, gas_flow: Level) {
   has_fuel = gas_flow >= 30
-  is_sparking = has_fuel and is_igniter_on and @degree(:igniter_worn) < 100
+  is_sparking = has_fuel and @outputs.igniter and @degree(:igniter_worn) < 100
   delay = u8(4 + @degree(:igniter_worn) * 4 / 10)
   @spark_ticks = if is_sparking { min(@spark_ticks + 1, delay) } else { 0 }
   if @has(:draught) {

@@ -2,7 +2,8 @@ const fan_only = Outputs { fan: true }
 const lighting = Outputs { fan: true, igniter: true, inlet: true, outlet: true }
 
 fn Plant.hold(edit self, outputs: Outputs, ticks: Int) {
-  for _ in 0..ticks { @advance(outputs) }
+  @outputs = outputs
+  for _ in 0..ticks { @advance() }
 }
 
 fn plant_with(fault: Fault, degree: Percent = 100) -> Plant {

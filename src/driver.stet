@@ -1,0 +1,73 @@
+// Connects the controller to the board and to the memory that outlasts a power cut.
+import ./board { Board, Outputs }
+import ./controller { Controller, Event }
+import ./memory { Memory }
+import ./sequence { Settings }
+
+pub port Eeprom {
+  // After `done`, the next power-up finds this memory.
+  store(memory: Memory) keeps within forever -> done | failed(Text)
+}
+
+pub data NotStored { reason: Text }
+
+pub fn power_up(settings: Settings, memory: Memory) -> Controller {
+  controller = Controller.power_up(settings, memory)
+  Board.drive(controller.outputs())
+  controller
+}
+
+spec fn has_fewer_attempts(now: Memory, earlier: Memory) -> Bool {
+  :open(failed) = now.latch else return true
+  earlier.latch is :open(failed_earlier) and failed_earlier < failed
+}
+
+// Runs one tick. If the memory can't be stored, it switches everything off and fails.
+pub fn tick(edit controller: Controller) -> Event? {
+  spec earlier = old controller
+
+  // The board is left with the controller's outputs, or with everything off after a failure.
+  claim last Board.drive(driven) returned _
+    and driven == if succeeds { controller.outputs() } else { Outputs {} }
+
+  // Any change to the memory is stored.
+  claim if succeeds and controller.saved() != earlier.saved() {
+    last Eeprom.store(stored) returned :done and stored == controller.saved()
+  }
+
+  // An attempt is on record before its spark begins.
+  claim before Board.drive(driven) {
+    if driven.igniter and not earlier.outputs().igniter {
+      last Eeprom.store(stored) returned :done and has_fewer_attempts(stored, earlier.memory)
+    }
+  }
+
+  // Shutting a valve never waits for the memory.
+  claim before Eeprom.store(_) {
+    if earlier.outputs().inlet or earlier.outputs().outlet { Board.drive called }
+  }
+
+  event = controller.tick(Board.next_tick())
+  if event == :entered(:spark) {
+    store(edit controller)
+    Board.drive(controller.outputs())
+  } else {
+    Board.drive(controller.outputs())
+    if event is not none { store(edit controller) }
+  }
+
+  event
+}
+
+fn store(edit controller: Controller) {
+  reason = match Eeprom.store(controller.saved()) {
+    :done => return
+    :failed(reason) => reason
+    :timed_out | :canceled | :malformed => "it didn't answer"
+  }
+
+  // Starting over means that no later tick can go on with an attempt that isn't on record.
+  Board.drive(Outputs {})
+  controller = Controller.power_up(controller.settings, controller.saved())
+  fail NotStored { reason }
+}

@@ -1,0 +1,105 @@
+import ./plant { Fault, Percent, Plant }
+import ./starts { Failure }
+
+type FakeEeprom { memory: Memory = Memory.new(), is_broken: Bool = false }
+
+FakeEeprom is Eeprom {
+  fn store(edit self, memory: Memory) -> Eeprom.store {
+    if @is_broken { return :failed("worn out") }
+    @memory = memory
+    :done
+  }
+}
+
+with Eeprom = FakeEeprom {}
+
+fn calling_for_heat() -> Plant {
+  var plant = Plant.new()
+  plant.demand = true
+  plant
+}
+
+// Powers up with the stored memory, runs, and cuts the power.
+fn run_for(edit plant: Plant, ticks: Int) {
+  with Board = edit plant {
+    var controller = power_up(Settings {}, Eeprom.memory)
+    for _ in 0..ticks { _ = tick(edit controller) }
+    Board.drive(Outputs {})
+  }
+}
+
+test "a sound boiler lights at the first attempt" {
+  var plant = calling_for_heat()
+  run_for(edit plant, 600)
+  expect plant.is_alight() and Eeprom.memory.latch == :open(0)
+}
+
+const causes: List<(Fault, Percent, Failure)> = [
+  (:fan_worn, 100, :no_fan),
+  (:fan_sensor_stuck, 100, :fan_wont_stop),
+  (:flue_blocked, 100, :no_air),
+  (:air_switch_stuck_open, 100, :no_air),
+  (:air_switch_stuck_closed, 100, :air_wont_open),
+  (:gas_low, 100, :no_gas),
+  (:gas_low, 35, :gas_lost),
+  (:gas_switch_stuck_open, 100, :no_gas),
+  (:gas_switch_stuck_closed, 100, :wont_vent),
+  (:inlet_leak, 100, :inlet_leak),
+  (:inlet_stuck_shut, 100, :no_gas),
+  (:outlet_leak, 100, :outlet_leak),
+  (:outlet_stuck_shut, 100, :wont_vent),
+  (:igniter_worn, 100, :no_flame),
+  (:rod_dirty, 90, :faint_flame),
+  (:rod_dirty, 100, :no_flame),
+  (:rod_damp, 100, :leakage),
+  (:flame_circuit_stuck, 100, :false_flame),
+  (:draught, 100, :no_flame),
+]
+
+test "each fault ends in a stored lockout that names its symptom" {
+  (fault, degree, failure) = each(causes)
+  var plant = calling_for_heat()
+  plant.set_fault(fault, degree)
+  run_for(edit plant, 2000)
+  expect Eeprom.memory.latch == :locked(failure)
+}
+
+test "however often the power is cut, a dead igniter sparks three times" {
+  period = each(470, 485, 495, 520, 700, 2000)
+  var plant = calling_for_heat(), sparks = 0
+  plant.set_fault(:igniter_worn, 100)
+  for _ in 0..6 {
+    for _ in 0..50 { plant.advance() }
+    with Board = edit plant {
+      var controller = power_up(Settings {}, Eeprom.memory)
+      for _ in 0..period {
+        if tick(edit controller) == :entered(:spark) { sparks += 1 }
+      }
+
+      Board.drive(Outputs {})
+    }
+  }
+
+  expect sparks == 3 and Eeprom.memory.is_locked()
+}
+
+test "a memory that can't be stored switches everything off, and never sparks" {
+  var plant = calling_for_heat()
+  var controller = with Board = edit plant { power_up(Settings {}, Memory.new()) }
+  while controller.phase != :purge {
+    _ = with Board = edit plant { tick(edit controller) }
+  }
+
+  Eeprom.is_broken = true
+  var failures = 0
+  for _ in 0..1000 {
+    _ = with Board = edit plant { tick(edit controller) } catch NotStored(_) {
+      failures += 1
+      expect plant.outputs == Outputs {}
+    }
+
+    expect not plant.outputs.igniter
+  }
+
+  expect failures > 0
+}
