@@ -1,4 +1,5 @@
 // What the controller keeps through a power cut: the failed attempts, the lockout and the starts.
+import bytes { Bytes }
 import ./starts { Failure, Ring, Start }
 
 const max_attempts = 5
@@ -10,7 +11,15 @@ pub type Latch = open(failed: FailedAttempts) | locked(cause: Failure)
 
 pub type Memory { pub readonly latch: Latch, pub readonly starts: Ring }
 
+pub Memory is Bytes { is_saved = true }
+
 pub fn Memory.new() -> Memory { Memory { latch: :open(0), starts: Ring.new() } }
+
+pub fn Memory.damaged() -> Memory {
+  var starts = Ring.new()
+  starts.push(Start { failure: :memory_damaged })
+  Memory { latch: :locked(:memory_damaged), starts }
+}
 
 pub fn Memory.is_locked(self) -> Bool { @latch is :locked(_) }
 

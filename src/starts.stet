@@ -1,4 +1,5 @@
 // What's remembered of the last few starts: how long each stage took, and how it ended.
+import bytes { Bytes }
 import ./flame { Current }
 
 // A tick is a tenth of a second.
@@ -42,6 +43,8 @@ type Slot = Int where 0 <= it < ring_size
 
 // The latest starts. A new one overwrites the oldest.
 pub type Ring { slots: [Start?; ring_size] = [none; ring_size], next: Slot = 0 }
+
+pub Ring is Bytes
 
 pub fn Ring.new() -> Ring { Ring {} }
 

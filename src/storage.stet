@@ -1,0 +1,56 @@
+// Keeps a boiler's memory in a file, in a folder of its own, in place of an EEPROM.
+import bytes
+import crc
+import io
+import ./driver { Eeprom }
+import ./memory { Memory }
+
+const checksum_size = 4
+
+fn encode(memory: Memory) -> List<u8> {
+  var contents = bytes.encode(memory)
+  contents.put_le32(crc.crc32(0, contents))
+  contents
+}
+
+// Damage could hide a lockout, so a memory that can't be trusted is one.
+fn decode(contents: [u8]) -> Memory {
+  size = Size.of(contents.size - checksum_size) else return Memory.damaged()
+  if contents.le32(size) != crc.crc32(0, contents[..size]) { return Memory.damaged() }
+  bytes.try_decode<Memory>(contents[..size]) else Memory.damaged()
+}
+
+// A folder that has no file yet is a new boiler.
+fn load(folder: Path) -> Memory {
+  contents = io.read("{folder}/memory") catch io.Error { reason: :missing, .. } {
+    return Memory.new()
+  }
+
+  decode(contents)
+}
+
+// Reads the memory, once no other command is running this boiler.
+pub fn read(folder: Path) -> Memory {
+  _lock = io.lock("{folder}/", shared: true)
+  load(folder)
+}
+
+// The sole right to run a boiler. Two commands at once could each spend the same attempts.
+pub type Storage { folder: Path, _lock: io.Lock, pub readonly memory: Memory }
+
+pub fn Storage.open(folder: Path) -> Storage {
+  lock = io.lock("{folder}/")
+
+  // An earlier command may have been stopped between renaming the file and syncing the folder.
+  io.sync(folder)
+  Storage { folder, _lock: lock, memory: load(folder) }
+}
+
+pub Storage is Eeprom {
+  fn store(edit self, memory: Memory) -> Eeprom.store {
+    if memory == @memory { return :done }
+    io.save("{@folder}/memory", encode(memory)) catch e { return :failed("{e}") }
+    @memory = memory
+    :done
+  }
+}
