@@ -5,14 +5,18 @@ import ./memory { Memory }
 import ./sequence { Settings }
 
 pub port Eeprom {
-  // After `done`, the next power-up finds this memory.
+  load() readonly -> Memory
+
+  // After `done`, `load` returns this memory, even after a power cut.
   store(memory: Memory) keeps within forever -> done | failed(Text)
 }
 
 pub data NotStored { reason: Text }
 
-pub fn power_up(settings: Settings, memory: Memory) -> Controller {
-  controller = Controller.power_up(settings, memory)
+pub fn power_up(settings: Settings) -> Controller {
+  claim last Eeprom.load() returned loaded and result == Controller.power_up(settings, loaded)
+
+  controller = Controller.power_up(settings, Eeprom.load())
   Board.drive(controller.outputs())
   controller
 }

@@ -4,6 +4,8 @@ import ./starts { Failure }
 type FakeEeprom { memory: Memory = Memory.new(), is_broken: Bool = false }
 
 FakeEeprom is Eeprom {
+  fn load(self) -> Memory { @memory }
+
   fn store(edit self, memory: Memory) -> Eeprom.store {
     if @is_broken { return :failed("worn out") }
     @memory = memory
@@ -22,7 +24,7 @@ fn calling_for_heat() -> Plant {
 // Powers up with the stored memory, runs, and cuts the power.
 fn run_for(edit plant: Plant, ticks: Int) {
   with Board = edit plant {
-    var controller = power_up(Settings {}, Eeprom.memory)
+    var controller = power_up(Settings {})
     for _ in 0..ticks { _ = tick(edit controller) }
     Board.drive(Outputs {})
   }
@@ -71,7 +73,7 @@ test "however often the power is cut, a dead igniter sparks three times" {
   for _ in 0..6 {
     for _ in 0..50 { plant.advance() }
     with Board = edit plant {
-      var controller = power_up(Settings {}, Eeprom.memory)
+      var controller = power_up(Settings {})
       for _ in 0..period {
         if tick(edit controller) == :entered(:spark) { sparks += 1 }
       }
@@ -85,7 +87,7 @@ test "however often the power is cut, a dead igniter sparks three times" {
 
 test "a memory that can't be stored switches everything off, and never sparks" {
   var plant = calling_for_heat()
-  var controller = with Board = edit plant { power_up(Settings {}, Memory.new()) }
+  var controller = with Board = edit plant { power_up(Settings {}) }
   while controller.phase != :purge {
     _ = with Board = edit plant { tick(edit controller) }
   }

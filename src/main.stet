@@ -1,12 +1,65 @@
-// The `boiler` command.
+// The `boiler` command: its arguments, its files and its exit codes.
 import cli
+import io
+import system
+import ./bench
+import ./driver { Eeprom, NotStored }
+import ./log
+import ./memory { Memory }
+import ./plant { Fault }
+import ./script { BadLine }
+import ./sequence { Settings }
+import ./storage { Storage }
 
-// Lights and supervises a simulated boiler.
-data Options {}
+// Lights and supervises a simulated boiler. FOLDER holds one boiler's memory.
+type Command =
+  | run(folder: cli.File, script: cli.FileOrDash, Settings)  // run a boiler through a script
+  | faults                                                   // list the faults for a script
 
-Options is cli.Cli
+Command is cli.Cli
+
+fn run(folder: Path, script_path: Path?, settings: Settings) -> u8 {
+  // The whole script is read first, so that a mistake in it leaves the boiler as it was.
+  steps = script.parse(io.reader_or_stdin(script_path).read_all())
+  io.make_folders(folder)
+  var eeprom = Storage.open(folder)
+  with Eeprom = edit eeprom {
+    bench.play(steps, settings, (ticks, text) => Console.print("{log.clock(ticks)}  {text}"))
+  }
+
+  exit_code(eeprom.memory)
+}
+
+fn list_faults() -> u8 {
+  for fault in Fault.all {
+    Console.print(if fault.has_degrees { "{fault.name} [N%]" } else { fault.name })
+  }
+
+  0
+}
+
+fn exit_code(memory: Memory) -> u8 {
+  if memory.is_locked() { 1 } else { 0 }
+}
+
+fn report(code: u8, message: Str) -> u8 {
+  io.report(code, "boiler: {system.unquoted_line(message)}")
+}
+
+fn perform(command: Command) -> u8 {
+  match command {
+    :run(folder, script_file, settings) => run(folder.path(), script_file.path(), settings)
+    :faults => list_faults()
+  }
+}
 
 fn main() -> u8 {
-  _ = cli.read<Options>("boiler") catch e { return cli.report(e) }
-  0
+  command = cli.read<Command>("boiler") catch e { return cli.report(e) }
+  perform(command) catch e {
+    match e {
+      BadLine(line) => report(2, "line {line.number}: {line.problem.message}")
+      io.Error(error) => report(2, "{error}")
+      NotStored(error) => report(3, "shut down, as the memory can't be stored: {error.reason}")
+    }
+  }
 }

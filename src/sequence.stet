@@ -1,4 +1,5 @@
 // The start sequence: what each phase switches on, how long it lasts, and what ends it.
+import cli
 import ./board { Inputs, Outputs }
 import ./flame { Signal }
 import ./memory { Attempts }
@@ -8,10 +9,12 @@ pub type PurgeTicks = Ticks where 100 <= it <= 6000
 pub type FlameLossTicks = Ticks where 1 <= it <= 10
 
 pub data Settings {
-  purge: PurgeTicks = 150,
-  flame_loss: FlameLossTicks = 8,
-  attempts: Attempts = 3,
+  purge: PurgeTicks = 150,         // how many ticks to purge for, at 10 a second
+  flame_loss: FlameLossTicks = 8,  // shut the valves after this many ticks without flame
+  attempts: Attempts = 3,          // lock out after this many failed attempts in a row
 }
+
+pub Settings is cli.Cli
 
 const rest_ticks = 30  // Long enough for the fan to coast to a stop.
 const sensor_timeout = 50

@@ -21,7 +21,7 @@ fn decode(contents: [u8]) -> Memory {
 }
 
 // A folder that has no file yet is a new boiler.
-fn load(folder: Path) -> Memory {
+fn read_file(folder: Path) -> Memory {
   contents = io.read("{folder}/memory") catch io.Error { reason: :missing, .. } {
     return Memory.new()
   }
@@ -32,7 +32,7 @@ fn load(folder: Path) -> Memory {
 // Reads the memory, once no other command is running this boiler.
 pub fn read(folder: Path) -> Memory {
   _lock = io.lock("{folder}/", shared: true)
-  load(folder)
+  read_file(folder)
 }
 
 // The sole right to run a boiler. Two commands at once could each spend the same attempts.
@@ -43,10 +43,12 @@ pub fn Storage.open(folder: Path) -> Storage {
 
   // An earlier command may have been stopped between renaming the file and syncing the folder.
   io.sync(folder)
-  Storage { folder, _lock: lock, memory: load(folder) }
+  Storage { folder, _lock: lock, memory: read_file(folder) }
 }
 
 pub Storage is Eeprom {
+  fn load(self) -> Memory { @memory }
+
   fn store(edit self, memory: Memory) -> Eeprom.store {
     if memory == @memory { return :done }
     io.save("{@folder}/memory", encode(memory)) catch e { return :failed("{e}") }

@@ -1,0 +1,61 @@
+// Plays a script: the driver runs the simulated boiler, and what happens is logged.
+import ./board { Board, Outputs }
+import ./controller { Controller }
+import ./driver
+import ./log
+import ./plant { Plant }
+import ./script { Step }
+import ./sequence { Settings }
+
+type Bench {
+  settings: Settings,
+  plant: Plant = Plant.new(),
+  controller: Controller? = none,  // There's none while the power is off.
+  now: Size = 0,
+}
+
+// The power comes on at the start and is cut at the end. `note` gets each line and its time.
+pub fn play<E>(steps: [Step], settings: Settings, note: fn(Size, Str) fails E) {
+  var bench = Bench { settings }
+  bench.power_on(note)
+  for step in steps {
+    if step is not :wait(_) { note(bench.now, "> {log.step_text(step)}") }
+    match step {
+      :wait(ticks) => bench.wait(ticks, note)
+      :demand(is_on) => bench.plant.demand = is_on
+      :button(is_down) => bench.plant.reset_button = is_down
+      :fault(fault, degree) => bench.plant.set_fault(fault, degree)
+      :power(true) => bench.power_on(note)
+      :power(false) => bench.power_off()
+    }
+  }
+}
+
+fn Bench.power_on<E>(edit self, note: fn(Size, Str) fails E) {
+  if @controller is not none { return }
+  controller = with Board = edit @plant { driver.power_up(@settings) }
+  note(@now, log.power_up_text(controller.memory))
+  @controller = controller
+}
+
+// The controller gets no warning, and the valves spring shut.
+fn Bench.power_off(edit self) {
+  @controller = none
+  @plant.outputs = Outputs {}
+}
+
+fn Bench.wait<E>(edit self, ticks: Size, note: fn(Size, Str) fails E) {
+  began = @now
+  @now += ticks
+  if edit @controller is some(controller) {
+    with Board = edit @plant {
+      for tick in 1..=ticks {
+        if driver.tick(edit controller) is some(event) {
+          note(began + tick, log.event_text(event, controller))
+        }
+      }
+    }
+  } else {
+    for _ in 0..ticks { @plant.advance() }
+  }
+}

@@ -1,0 +1,132 @@
+// These tests run the real main on a simulated machine.
+import server/scenarios { CommandResult, check_concurrent, read_file, run_command, write_file }
+
+const dead_igniter = "fault igniter_worn\ndemand on\nwait 3m\n"
+
+fn with_tool(scene: fn()) {
+  scenarios.run(
+    main,
+    autostart: false,
+    files: [("heat", "demand on\nwait 1m\n"), ("dead", dead_igniter)],
+    scene,
+  )
+}
+
+fn play(steps: Str, options: Str = "") -> CommandResult {
+  run_command("run flat - {options}", input: steps)
+}
+
+test "a sound boiler lights, heats and shuts down" with scenarios {
+  with_tool(() => {
+    outcome = play("demand on\nwait 2m\ndemand off\nwait 20s")
+    expect outcome.exit_code == 0 and outcome.stderr == ""
+    expect outcome.stdout == """
+      0:00:00.0  powered up: clearing the flue
+      0:00:00.0  > demand on
+      0:00:10.0  standing by
+      0:00:10.1  checking that the sensors are at rest
+      0:00:13.1  fan on
+      0:00:14.9  fan up to speed
+      0:00:15.5  airflow proven: outlet valve open, to vent
+      0:00:18.5  testing the inlet valve
+      0:00:22.5  inlet valve open, to fill
+      0:00:25.5  testing the outlet valve
+      0:00:29.5  both valves hold: purging
+      0:00:44.5  igniter on
+      0:00:45.0  gas on
+      0:00:45.4  flame seen: igniter off
+      0:00:48.4  flame proven: heating
+      0:01:48.4  flame steady for a minute
+      0:02:00.0  > demand off
+      0:02:00.1  valves shut: clearing the flue
+      0:02:10.1  standing by
+
+      """
+  })
+}
+
+test "the options set the purge, the flame's grace and the attempts" with scenarios {
+  with_tool(() => {
+    outcome =
+      play("demand on\nwait 2m\nfault draught\nwait 1s", "--purge 300 --flame-loss 2 --attempts 1")
+    expect outcome.stdout.contains("0:00:59.5  igniter on\n")
+    expect outcome.stdout.contains("0:02:00.2  LOCKED OUT: the flame went out\n")
+    expect outcome.exit_code == 1
+  })
+}
+
+test "a lockout outlasts the command and a larger allowance, until the button is pressed"
+    with scenarios {
+  with_tool(() => {
+    expect run_command("run flat dead").exit_code == 1
+
+    outcome = run_command("run flat heat --attempts 5")
+    expect outcome.exit_code == 1 and not outcome.stdout.contains("fan on")
+
+    outcome_after_press = play("demand on\nwait 1\nbutton down\nwait 3s\nbutton up\nwait 1m")
+    expect outcome_after_press.exit_code == 0
+    expect outcome_after_press.stdout.contains("flame proven")
+  })
+}
+
+test "a power cut during each ignition ends in a lockout" with scenarios {
+  with_tool(() => {
+    outcome = play("demand on\n" + "wait 46s\npower off\nwait 1\npower on\n".repeat(5))
+    expect outcome.exit_code == 1 and outcome.stdout.count("igniter on") == 3
+    expect outcome.stdout.contains("powered up after 2 failed attempts")
+  })
+}
+
+test "power cuts while it's heating never lock a sound boiler out" with scenarios {
+  with_tool(() => {
+    outcome = play("demand on\n" + "wait 1m\npower off\npower on\n".repeat(6))
+    expect outcome.exit_code == 0 and outcome.stdout.count("flame proven") == 6
+  })
+}
+
+test "a damaged memory is a lockout, and is left as it was" with scenarios {
+  with_tool(() => {
+    write_file("flat/memory", "rubbish")
+    outcome = run_command("run flat heat")
+    expect outcome.exit_code == 1 and outcome.stdout.contains("memory was damaged")
+    expect read_file("flat/memory") == "rubbish"
+  })
+}
+
+test "a mistake in the script or the options runs nothing" with scenarios {
+  with_tool(() => {
+    expect play("{dead_igniter}wait a bit").stderr.starts_with("boiler: line 4: expected wait")
+    expect play("{dead_igniter}fix it") == CommandResult {
+      exit_code: 2,
+      stderr: "boiler: line 4: there's no such fault (`boiler faults` lists them)\n",
+    }
+
+    expect run_command("run flat nothing")
+      == CommandResult { exit_code: 2, stderr: "boiler: \"nothing\": no such file or folder\n" }
+    expect play(dead_igniter, each("--purge 99", "--flame-loss 11", "--attempts 0")).exit_code == 2
+    expect read_file("flat/memory") is none
+  })
+}
+
+test "with a full disk, it shuts down before it sparks" with scenarios {
+  with_tool(() => {
+    _ = play("")
+    scenarios.set_disk_fault(:full)
+    outcome = run_command("run flat heat")
+    expect outcome.exit_code == 3 and outcome.stdout.ends_with("purging\n")
+  })
+}
+
+test "two runs at once can't spend the same attempts" with scenarios {
+  with_tool(() => check_concurrent("run flat dead", each("run flat dead", "run flat heat")))
+}
+
+test "every listed fault can be used in a script" with scenarios {
+  with_tool(() => {
+    names = run_command("faults").stdout
+    expect names.lines().size == 17
+    for line in names.lines() {
+      expect play("fault {line.replace("[N%]", "50%")}").exit_code == 0
+    }
+  })
+}
