@@ -93,7 +93,8 @@ test "a minute of flame, or a demand that's met, gives the attempts back" {
 test "a false flame is recorded once, and keeps the fan running" {
   var controller = controller_at(:standby)
   for _ in 0..500 { _ = controller.tick(Inputs { rod: Rod { forward: 50 } }) }
-  expect controller.memory.starts.newest_first() == [Start { failure: :false_flame }]
+  expect controller.memory.starts.newest_first()
+    == [Start { failure: :false_flame, locked_out: true }]
   expect controller.outputs() == Outputs { fan: true }
 }
 

@@ -17,7 +17,7 @@ pub fn Memory.new() -> Memory { Memory { latch: :open(0), starts: Ring.new() } }
 
 pub fn Memory.damaged() -> Memory {
   var starts = Ring.new()
-  starts.push(Start { failure: :memory_damaged })
+  starts.push(Start { failure: :memory_damaged, locked_out: true })
   Memory { latch: :locked(:memory_damaged), starts }
 }
 
@@ -27,11 +27,12 @@ pub fn Memory.record_success(edit self, start: Start) { @starts.push(start) }
 
 // Uses up an attempt, and locks out if it was the last or the failure is dangerous.
 pub fn Memory.record_failure(edit self, start: Start, failure: Failure, allowed: Attempts) {
-  @starts.push(Start { ..start, failure })
   @latch = match @latch {
     :open(failed) if failed + 1 < allowed and not failure.is_dangerous => :open(failed + 1)
     else => :locked(failure)
   }
+
+  @starts.push(Start { ..start, failure, locked_out: @is_locked() })
 }
 
 // Gives the attempts back after a good burn. It can't end a lockout.

@@ -35,6 +35,7 @@ pub data Start {
   flame: Current? = none,      // The one-way current once the flame has settled.
   leakage: Current? = none,    // The reverse current before the fan starts.
   failure: Failure? = none,
+  locked_out: Bool = false,
 }
 
 pub const ring_size = 8
