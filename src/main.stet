@@ -6,6 +6,7 @@ import ./bench
 import ./driver { Eeprom, NotStored }
 import ./log
 import ./memory { Memory }
+import ./notes
 import ./plant { Fault }
 import ./script { BadLine }
 import ./sequence { Settings }
@@ -14,6 +15,7 @@ import ./storage { Storage }
 // Lights and supervises a simulated boiler. FOLDER holds one boiler's memory.
 type Command =
   | run(folder: cli.File, script: cli.FileOrDash, Settings)  // run a boiler through a script
+  | notes(folder: cli.File)                                  // print the note for the repairs desk
   | faults                                                   // list the faults for a script
 
 Command is cli.Cli
@@ -28,6 +30,12 @@ fn run(folder: Path, script_path: Path?, settings: Settings) -> u8 {
   }
 
   exit_code(eeprom.memory)
+}
+
+fn print_notes(folder: Path) -> u8 {
+  memory = storage.read(folder)
+  for line in notes.write(memory).lines() { Console.print(line) }
+  exit_code(memory)
 }
 
 fn list_faults() -> u8 {
@@ -49,6 +57,7 @@ fn report(code: u8, message: Str) -> u8 {
 fn perform(command: Command) -> u8 {
   match command {
     :run(folder, script_file, settings) => run(folder.path(), script_file.path(), settings)
+    :notes(folder) => print_notes(folder.path())
     :faults => list_faults()
   }
 }

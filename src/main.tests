@@ -118,7 +118,10 @@ test "with a full disk, it shuts down before it sparks" with scenarios {
 }
 
 test "two runs at once can't spend the same attempts" with scenarios {
-  with_tool(() => check_concurrent("run flat dead", each("run flat dead", "run flat heat")))
+  with_tool(() => {
+    _ = play("")
+    check_concurrent("run flat dead", each("run flat dead", "run flat heat", "notes flat"))
+  })
 }
 
 test "every listed fault can be used in a script" with scenarios {
@@ -128,5 +131,16 @@ test "every listed fault can be used in a script" with scenarios {
     for line in names.lines() {
       expect play("fault {line.replace("[N%]", "50%")}").exit_code == 0
     }
+  })
+}
+
+test "the notes come from an earlier run, and a mistyped folder isn't a sound boiler"
+    with scenarios {
+  with_tool(() => {
+    _ = run_command("run flat dead")
+    outcome = run_command("notes flat")
+    expect outcome.exit_code == 1 and outcome.stdout.contains("\n1. igniter\n")
+    expect run_command("notes falt")
+      == CommandResult { exit_code: 2, stderr: "boiler: \"falt/\": no such file or folder\n" }
   })
 }

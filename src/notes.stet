@@ -1,0 +1,87 @@
+// Writes the note that the repairs desk reads.
+import ./diagnosis { Clue, Finding, Measure }
+import ./log { tenths }
+import ./memory { Memory }
+import ./starts { Start }
+
+pub fn write(memory: Memory) -> Text {
+  starts = memory.starts.newest_first()
+  findings = diagnosis.diagnose(starts)
+  sections = [
+    status(memory),
+    parts("Check first, in this order:", findings.filter(found => found.explains_latest(starts))),
+    parts("Worth a look:", findings.filter(found => not found.explains_latest(starts))),
+    timings(starts),
+  ]
+  sections.filter(section => not section.is_empty()).join("\n")
+}
+
+fn status(memory: Memory) -> Text {
+  match memory.latch {
+    :open(0) => "Ready to heat.\n"
+    :open(failed) =>
+      "Not locked out, but {failed.with_noun("attempt has", "attempts have")} failed.\n"
+    :locked(cause) if cause.is_dangerous and cause != :memory_damaged => "LOCKED OUT: {cause.symptom}.\nURGENT: gas may be passing a valve. Don't reset it before a visit.\n"
+    :locked(cause) => "LOCKED OUT: {cause.symptom}.\nThere's no heat until it's reset.\n"
+  }
+}
+
+fn parts(heading: Str, findings: [Finding]) -> Text {
+  if findings.is_empty() { return "" }
+  var text = "{heading}\n"
+  for index, finding in findings {
+    text.add("{index + 1}. {finding.part.title}\n")
+    for clue in finding.clues { text.add("   - {clue_text(clue)}\n") }
+  }
+
+  text
+}
+
+fn clue_text(clue: Clue) -> Text {
+  match clue {
+    :failure(failure) => failure.symptom
+    :reading(measure, value) => {
+      side = if measure.is_low_bad { "least" } else { "most" }
+      limit = amount(measure, measure.limit)
+      "{subject(measure)} {amount(measure, value)}, where at {side} {limit} is sound"
+    }
+  }
+}
+
+table subject(measure: Measure) -> Str {
+  :fan     => "the fan took"
+  :air     => "the airflow took"
+  :gas     => "the gas pressure took"
+  :light   => "lighting took"
+  :flame   => "the flame current was"
+  :leakage => "the rod leaked"
+}
+
+fn amount(measure: Measure, value: Int) -> Text {
+  "{tenths(value)} {if measure is :flame | :leakage { "µA" } else { "s" }}"
+}
+
+fn timings(newest_first: [Start]) -> Text {
+  if newest_first.is_empty() { return "No starts are on record.\n" }
+  var text = "Starts, newest first (! marks a poor reading):\n"
+  text.add(row(Measure.all.map(measure => "{measure.name} "), "result"))
+  for start in newest_first {
+    text.add(row(Measure.all.map(measure => cell(measure, start)), outcome(start)))
+  }
+
+  text
+}
+
+fn row(cells: [Text], last: Str) -> Text {
+  "{cells.map(cell => cell.pad_start(9)).join("")} {last}\n"
+}
+
+fn cell(measure: Measure, start: Start) -> Text {
+  value = measure.of_start(start) else return "- "
+  "{amount(measure, value)}{if measure.is_poor(value) { "!" } else { " " }}"
+}
+
+fn outcome(start: Start) -> Text {
+  failure = start.failure else return "heated"
+  if start.locked_out { "{failure.symptom} (lockout)" } else { failure.symptom }
+}

@@ -1,0 +1,57 @@
+import ./starts { Failure }
+
+const sound = Start {
+  fan_ticks: 18,
+  air_ticks: 6,
+  gas_ticks: 4,
+  light_ticks: 4,
+  flame: 48,
+  leakage: 0,
+}
+
+test "a new boiler has nothing to report" {
+  expect write(Memory.new()) == "Ready to heat.\n\nNo starts are on record.\n"
+}
+
+test "a lockout's note ranks the parts, gives the reasons and shows the timings" {
+  var memory = Memory.new()
+  memory.record_success(sound)
+  memory.record_success(Start { ..sound, air_ticks: 32, flame: 20 })
+  memory.record_failure(Start { fan_ticks: 18, leakage: 0 }, :no_air, 1)
+  expect write(memory) == """
+    LOCKED OUT: the fan ran, but the air switch didn't close.
+    There's no heat until it's reset.
+
+    Check first, in this order:
+    1. flue (look for a blockage or a draught)
+       - the fan ran, but the air switch didn't close
+       - the airflow took 3.2 s, where at most 1.5 s is sound
+    2. air pressure switch
+       - the fan ran, but the air switch didn't close
+
+    Worth a look:
+    1. flame rod
+       - the flame current was 2.0 µA, where at least 2.5 µA is sound
+
+    Starts, newest first (! marks a poor reading):
+         fan      air      gas    light    flame  leakage  result
+       1.8 s        -        -        -        -   0.0 µA  the fan ran, but the air switch didn't close (lockout)
+       1.8 s    3.2 s!   0.4 s    0.4 s   2.0 µA!  0.0 µA  heated
+       1.8 s    0.6 s    0.4 s    0.4 s   4.8 µA   0.0 µA  heated
+
+    """
+}
+
+test "only a possible gas leak is urgent" {
+  failure = each(Failure.all)
+  var memory = Memory.new()
+  memory.record_failure(sound, failure, 1)
+  expect write(memory).contains("URGENT")
+    == (failure is :wont_vent | :inlet_leak | :outlet_leak | :false_flame)
+}
+
+test "failed attempts are reported before there's a lockout" {
+  var memory = Memory.new()
+  memory.record_failure(sound, :flame_lost, 3)
+  expect write(memory).starts_with("Not locked out, but 1 attempt has failed.\n")
+}
