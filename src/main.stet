@@ -3,20 +3,22 @@ import cli
 import io
 import system
 import ./bench
+import ./button { min_press_ticks }
 import ./driver { Eeprom, NotStored }
 import ./log
 import ./memory { Memory }
 import ./notes
 import ./plant { Fault }
-import ./script { BadLine }
+import ./script { BadLine, Step }
 import ./sequence { Settings }
 import ./storage { Storage }
 
 // Lights and supervises a simulated boiler. FOLDER holds one boiler's memory.
 type Command =
   | run(folder: cli.File, script: cli.FileOrDash, Settings)  // run a boiler through a script
-  | notes(folder: cli.File)                                  // print the note for the repairs desk
-  | faults                                                   // list the faults for a script
+  | notes(folder: cli.File)  // print the note for the repairs desk
+  | reset(folder: cli.File)  // press the reset button, to end a lockout
+  | faults  // list the faults for a script
 
 Command is cli.Cli
 
@@ -36,6 +38,19 @@ fn print_notes(folder: Path) -> u8 {
   memory = storage.read(folder)
   for line in notes.write(memory).lines() { Console.print(line) }
   exit_code(memory)
+}
+
+// It goes through the controller, like any other press, so there's only one way to end a lockout.
+fn reset(folder: Path) -> u8 {
+  var eeprom = Storage.open(folder)
+  was_locked = eeprom.memory.is_locked()
+  press: List<Step> = [:wait(1), :button(true), :wait(min_press_ticks), :button(false), :wait(1)]
+  with Eeprom = edit eeprom {
+    bench.play(press, Settings {}, (_, _) => {})
+  }
+
+  Console.print(if was_locked { "The lockout is reset." } else { "It isn't locked out." })
+  exit_code(eeprom.memory)
 }
 
 fn list_faults() -> u8 {
@@ -58,6 +73,7 @@ fn perform(command: Command) -> u8 {
   match command {
     :run(folder, script_file, settings) => run(folder.path(), script_file.path(), settings)
     :notes(folder) => print_notes(folder.path())
+    :reset(folder) => reset(folder.path())
     :faults => list_faults()
   }
 }

@@ -1,5 +1,7 @@
 // These tests run the real main on a simulated machine.
-import server/scenarios { CommandResult, check_concurrent, read_file, run_command, write_file }
+import server/scenarios {
+  CommandResult, check_all_or_nothing, check_concurrent, read_file, run_command, write_file,
+}
 
 const dead_igniter = "fault igniter_worn\ndemand on\nwait 3m\n"
 
@@ -120,7 +122,10 @@ test "with a full disk, it shuts down before it sparks" with scenarios {
 test "two runs at once can't spend the same attempts" with scenarios {
   with_tool(() => {
     _ = play("")
-    check_concurrent("run flat dead", each("run flat dead", "run flat heat", "notes flat"))
+    check_concurrent(
+      "run flat dead",
+      each("run flat dead", "run flat heat", "notes flat", "reset flat"),
+    )
   })
 }
 
@@ -142,5 +147,41 @@ test "the notes come from an earlier run, and a mistyped folder isn't a sound bo
     expect outcome.exit_code == 1 and outcome.stdout.contains("\n1. igniter\n")
     expect run_command("notes falt")
       == CommandResult { exit_code: 2, stderr: "boiler: \"falt/\": no such file or folder\n" }
+  })
+}
+
+test "a reset ends a lockout, and keeps the evidence" with scenarios {
+  with_tool(() => {
+    _ = run_command("run flat dead")
+    expect run_command("reset flat") == CommandResult { stdout: "The lockout is reset.\n" }
+    expect run_command("reset flat") == CommandResult { stdout: "It isn't locked out.\n" }
+    expect run_command("notes flat").stdout.contains("\n1. igniter\n")
+    expect run_command("run flat heat").stdout.contains("flame proven")
+    expect run_command("reset falt").exit_code == 2
+  })
+}
+
+test "a reset replaces a damaged memory" with scenarios {
+  with_tool(() => {
+    write_file("flat/memory", "")
+    expect run_command("reset flat").exit_code == 0
+    expect run_command("run flat heat").exit_code == 0
+  })
+}
+
+test "whatever fails, a reset happens completely or not at all" with scenarios {
+  with_tool(() => {
+    _ = run_command("run flat dead")
+    check_all_or_nothing("reset flat", reads: ["notes flat"])
+  })
+}
+
+test "a kill, a power loss or a failing disk never earns another spark" with scenarios {
+  with_tool(() => {
+    first = simulate(() => run_command("run flat dead"))
+    scenarios.power_loss()
+    second = run_command("run flat dead")
+    expect first.stdout.count("igniter on") + second.stdout.count("igniter on") <= 3
+    expect second.exit_code == 1 and not second.stdout.contains("damaged")
   })
 }
