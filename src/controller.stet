@@ -55,9 +55,7 @@ pub fn Controller.tick(edit self, inputs: Inputs) -> Event? {
   @ticks = @ticks.saturating_add(1)
   is_dark = @outputs().feeds_burner() and signal != :flame
   @dark_ticks = if is_dark { @dark_ticks + 1 } else { 0 }
-  if @phase == :fill and inputs.gas_switch and @start.gas_ticks is none {
-    @start.gas_ticks = @ticks
-  }
+  @measure(inputs)
 
   // Only a press that begins during the lockout can end it.
   if not @memory.is_locked() { @button = :unproven }
@@ -75,9 +73,16 @@ pub fn Controller.tick(edit self, inputs: Inputs) -> Event? {
   }
 }
 
+// Takes the readings that don't wait for their phase to end well.
+fn Controller.measure(edit self, inputs: Inputs) {
+  if @phase == :rest_check { @start.leakage = inputs.rod.reverse }
+  if @phase == :fill and inputs.gas_switch and @start.gas_ticks is none {
+    @start.gas_ticks = @ticks
+  }
+}
+
 fn Controller.advance(edit self, next: Phase, inputs: Inputs) -> Event {
   match @phase {
-    :rest_check => @start.leakage = inputs.rod.reverse
     :fan_check => @start.fan_ticks = @ticks
     :air_check => @start.air_ticks = @ticks
     :trial => @start.light_ticks = @ticks

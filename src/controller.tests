@@ -131,3 +131,10 @@ test "a press before the lockout gives no attempts back" {
   _ = controller.tick(Inputs {})
   expect controller.memory.latch == :open(1)
 }
+
+test "a start that's refused for damp records how much leaked" {
+  var controller = controller_at(:rest_check)
+  damp = Inputs { demand: true, rod: Rod { forward: 60, reverse: 60 } }
+  for _ in 0..30 { _ = controller.tick(damp) }
+  expect controller.memory.starts.newest_first() == [Start { leakage: 60, failure: :leakage }]
+}
