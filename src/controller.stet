@@ -51,7 +51,7 @@ pub fn Controller.tick(edit self, inputs: Inputs) -> Event? {
 
   signal = inputs.rod.signal()
 
-  // Standby and a steady flame have no end, and no check looks as far as the counter's limit.
+  // Standby has no end, and no check looks as far as the counter's limit.
   @ticks = @ticks.saturating_add(1)
   is_dark = @outputs().feeds_burner() and signal != :flame
   @dark_ticks = if is_dark { @dark_ticks + 1 } else { 0 }
@@ -66,7 +66,8 @@ pub fn Controller.tick(edit self, inputs: Inputs) -> Event? {
     // A false flame goes on through its own lockout, and mustn't fill the ring.
     :abort(failure) if @memory.latch != :locked(failure) => @give_up(failure)
     _ if is_reset => @reset()
-    _ if not inputs.demand and @phase.stage != :idle => @end_demand()
+    _ if not inputs.demand and @phase.stage != :idle => @stop()
+    :go(:post_purge) => @stop()
     :go(:rest_check) if @memory.is_locked() => none
     :go(next) => @advance(next, inputs)
     :stay | :abort(_) => none
@@ -101,8 +102,8 @@ fn Controller.give_up(edit self, failure: Failure) -> Event {
   :failed(failure)
 }
 
-// Leaves the same record as a power cut would, but a burn that met the demand was a good one.
-fn Controller.end_demand(edit self) -> Event {
+// Leaves the same record as a power cut would, but a burn that ran its course was a good one.
+fn Controller.stop(edit self) -> Event {
   stage = @phase.stage
   @memory = @saved()
   if stage == :alight { @memory.restore_attempts() }

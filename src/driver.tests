@@ -105,3 +105,24 @@ test "a memory that can't be stored switches everything off, and never sparks" {
 
   expect failures > 0
 }
+
+test "a day's burn stops to prove the sensors, and catches one that has stuck meanwhile" {
+  (fault, failure) = each(
+    (Fault.flame_circuit_stuck, Failure.false_flame),
+    (Fault.air_switch_stuck_closed, Failure.air_wont_open),
+  )
+  var plant = calling_for_heat()
+  var controller = with Board = edit plant { power_up(Settings {}) }
+  with Board = edit plant {
+    while controller.phase != :steady { _ = tick(edit controller) }
+  }
+
+  plant.set_fault(fault, 100)
+  with Board = edit plant {
+    for _ in 1..864_000 { expect tick(edit controller) is none }
+    expect tick(edit controller) == :entered(:post_purge)
+    for _ in 0..600 { _ = tick(edit controller) }
+  }
+
+  expect Eeprom.memory.latch == :locked(failure)
+}

@@ -24,6 +24,7 @@ const spark_ticks = 5
 const trial_ticks = 30
 const settle_ticks = 30
 const steady_ticks = 600
+const max_steady_ticks = 864_000  // A day. The sensors can only be proved by a new start.
 const post_purge_ticks = 100
 const afterburn_ticks = 20  // How long a flame may linger once the valves have shut.
 
@@ -85,7 +86,7 @@ pub fn Situation.verdict(self, settings: Settings) -> Verdict {
     :settle => @hold(@signal == :flame, settle_ticks, :burning, @flame_failure())
     :burning | :steady if @dark_ticks >= settings.flame_loss => :abort(@flame_failure())
     :burning => if @ticks < steady_ticks { :stay } else { :go(:steady) }
-    :steady => :stay
+    :steady => if @ticks < max_steady_ticks { :stay } else { :go(:post_purge) }
     :post_purge => if @ticks < post_purge_ticks { :stay } else { :go(:standby) }
   }
 }

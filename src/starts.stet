@@ -3,7 +3,7 @@ import bytes { Bytes }
 import ./flame { Current }
 
 // A tick is a tenth of a second.
-pub type Ticks = u16
+pub type Ticks = u32
 
 // A dangerous failure locks the boiler out at once. Any other uses up one attempt.
 pub table Failure | is_dangerous: Bool | symptom: Str {

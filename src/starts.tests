@@ -6,7 +6,7 @@ test "the ring keeps the last eight starts, newest first" (starts: List<Start>) 
 
 test "the ring goes round more than once" {
   var ring = Ring.new()
-  for ticks in 1..=20 { ring.push(Start { fan_ticks: u16(ticks) }) }
+  for ticks in 1..=20 { ring.push(Start { fan_ticks: u32(ticks) }) }
   expect ring.newest_first().filter_map(start => start.fan_ticks)
     == [20, 19, 18, 17, 16, 15, 14, 13]
 }
