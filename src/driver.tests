@@ -126,3 +126,29 @@ test "a day's burn stops to prove the sensors, and catches one that has stuck me
 
   expect Eeprom.memory.latch == :locked(failure)
 }
+
+type Upset = fault(Fault, Percent) | fix(Fault) | toggle_demand | power_cut
+
+// The proofs are about what the sensors say. This looks at the simulated burner itself. A stuck
+// flame circuit is left out, as it hides a flame that goes out until the next start (NOTES.md).
+test "whatever breaks, gas never flows unlit for over three seconds" (upsets: List<(Upset, u8)>) {
+  var plant = calling_for_heat(), unlit_ticks = 0
+  var controller = with Board = edit plant { power_up(Settings {}) }
+  for (upset, seconds) in upsets {
+    for _ in 0..Int(seconds) * 10 {
+      _ = with Board = edit plant { tick(edit controller) }
+      is_unlit = plant.outputs.feeds_burner() and not plant.is_alight()
+      unlit_ticks = if is_unlit { unlit_ticks + 1 } else { 0 }
+      expect unlit_ticks <= 30
+    }
+
+    expect Eeprom.memory == controller.saved()
+    match upset {
+      :fault(:flame_circuit_stuck, _) => {}
+      :fault(fault, degree) => plant.set_fault(fault, degree)
+      :fix(fault) => plant.set_fault(fault, 0)
+      :toggle_demand => plant.demand = not plant.demand
+      :power_cut => controller = with Board = edit plant { power_up(Settings {}) }
+    }
+  }
+}

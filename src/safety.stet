@@ -76,6 +76,7 @@ pub type Watched { controller: Controller, witness: ProofOnly<Witness> }
 
   // The rest tie the controller's state to the witness's, to carry the proof from tick to tick.
   claim @witness.driven == @controller.outputs()
+  claim if @witness.driven.feeds_burner() { @controller.dark_ticks < 30 }
   claim counts_agree(@controller, @witness)
   claim attempts_agree(@controller, @witness)
   claim button_agrees(@controller, @witness)
@@ -116,6 +117,9 @@ pub fn Watched.tick(edit self, inputs: Inputs) {
     (old @witness).sees_deliberate_press(inputs)
   }
 
+  // The claims above are about ticks that finish, and every tick does.
+  claim never panics
+  claim terminates
   claim @controller.settings == settings
 
   _ = @controller.tick(inputs)
