@@ -1,5 +1,55 @@
 #!/bin/sh
-# Tests the built program, $PROGRAM. It runs in an empty folder.
+# Runs the examples and the largest inputs through the built program, $PROGRAM, in an empty folder.
 set -eu
+examples=$(dirname "$0")/../examples
 
-"$PROGRAM" --help | grep -q usage
+# Runs the program, saves what it prints in the file out, and checks its exit code.
+expect_exit() {
+  expected_code=$1
+  shift
+  code=0
+  "$PROGRAM" "$@" > out 2> err || code=$?
+  if [ "$code" != "$expected_code" ]; then
+    echo "$*: expected exit code $expected_code, but got $code: $(cat err)"
+    exit 1
+  fi
+}
+
+expect_count() {
+  count=$(grep -cF -- "$2" out || true)
+  [ "$count" = "$1" ] || { echo "expected '$2' on $1 lines, but it's on $count"; exit 1; }
+}
+
+expect_exit 1 run igniter "$examples/worn-igniter.txt"
+expect_exit 1 notes igniter
+expect_count 1 '1. igniter'
+printf 'demand on\nwait 2m\n' > heat
+expect_exit 1 run igniter heat
+expect_count 0 'igniter on'
+expect_exit 0 reset igniter
+expect_exit 0 run igniter - < heat
+expect_count 1 'flame proven'
+
+expect_exit 1 run damp "$examples/damp-rod.txt"
+expect_exit 1 notes damp
+expect_count 1 '1. flame rod seal'
+
+expect_exit 0 run power "$examples/flickering-power.txt"
+expect_count 1 'powered up LOCKED OUT'
+expect_count 1 'flame proven'
+
+# Eight runs at once share three attempts.
+printf 'fault igniter_worn\ndemand on\nwait 50s\n' > once
+for run in 1 2 3 4 5 6 7 8; do "$PROGRAM" run shared once > "log$run" & done
+wait
+cat log? > out
+expect_count 3 'igniter on'
+
+# A year of demand is 315 million ticks, with a new start each day.
+printf 'demand on\nwait 365d\n' > year
+expect_exit 0 run long year
+expect_count 365 'flame proven'
+
+{ echo 'demand on'; yes 'wait 1' | head -n 1000000; } > lines
+expect_exit 0 run many lines
+expect_count 2 'flame proven'
