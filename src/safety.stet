@@ -24,12 +24,16 @@ spec data Witness {
   held: Int = 0,              // The button down, after it was up.
 }
 
+// The code has helpers like these two. The claims don't use them, so a slip in one can't hide.
+spec fn Witness.has_gas(self) -> Bool { @driven.inlet and @driven.outlet }
+spec fn has_lockout(memory: Memory) -> Bool { memory.latch is :locked(_) }
+
 spec fn Witness.sees_deliberate_press(self, inputs: Inputs) -> Bool {
   30 <= @held <= 100 and not inputs.reset_button
 }
 
 spec fn Witness.sensing(self, inputs: Inputs) -> Witness {
-  has_gas = @driven.inlet and @driven.outlet
+  has_gas = @has_gas()
   is_shut = not @driven.inlet and not @driven.outlet
   has_flame = inputs.rod.signal() == :flame
   has_air = @was_still and @driven.fan and inputs.fan_at_speed and inputs.air_switch
@@ -67,16 +71,16 @@ pub type Watched { controller: Controller, witness: ProofOnly<Witness> }
   // **Attempts.** There are never more ignitions in a row than are allowed, whatever the power
   // does, and from the moment that the last one begins, a power cut leaves a lockout.
   claim @witness.ignitions <= @controller.settings.attempts
-  claim if @witness.ignitions == @controller.settings.attempts { @controller.saved().is_locked() }
+  claim if @witness.ignitions == @controller.settings.attempts { has_lockout(@controller.saved()) }
 
   // **Lockout.** A boiler that's locked out has both valves shut and no spark.
-  claim if @controller.memory.is_locked() {
+  claim if has_lockout(@controller.memory) {
     not (@witness.driven.inlet or @witness.driven.outlet or @witness.driven.igniter)
   }
 
   // The rest tie the controller's state to the witness's, to carry the proof from tick to tick.
   claim @witness.driven == @controller.outputs()
-  claim if @witness.driven.feeds_burner() { @controller.dark_ticks < 30 }
+  claim if @witness.has_gas() { @controller.dark_ticks < 30 }
   claim counts_agree(@controller, @witness)
   claim attempts_agree(@controller, @witness)
   claim button_agrees(@controller, @witness)
@@ -92,9 +96,7 @@ pub fn Watched.tick(edit self, inputs: Inputs) {
 
   // **Purge.** The spark begins only after a full purge with proven airflow, and so does the gas.
   claim if @witness.driven.igniter and not seen.driven.igniter { seen.purged >= settings.purge }
-  claim if @witness.driven.feeds_burner() and not seen.driven.feeds_burner() {
-    seen.purged >= settings.purge
-  }
+  claim if @witness.has_gas() and not seen.has_gas() { seen.purged >= settings.purge }
 
   // **Air.** No valve is open and there's no spark on a tick without airflow.
   claim if @witness.driven.inlet or @witness.driven.outlet or @witness.driven.igniter {
@@ -102,7 +104,7 @@ pub fn Watched.tick(edit self, inputs: Inputs) {
   }
 
   // **Valves.** Gas reaches the burner only once each valve has held, and never onto a false flame.
-  claim if @witness.driven.feeds_burner() and not seen.driven.feeds_burner() {
+  claim if @witness.has_gas() and not seen.has_gas() {
     seen.inlet_held and seen.outlet_held and inputs.rod.signal() != :flame
   }
 
@@ -113,7 +115,7 @@ pub fn Watched.tick(edit self, inputs: Inputs) {
   }
 
   // **Reset.** Only a deliberate press ends a lockout.
-  claim if (old @controller).memory.is_locked() and not @controller.memory.is_locked() {
+  claim if has_lockout((old @controller).memory) and not has_lockout(@controller.memory) {
     (old @witness).sees_deliberate_press(inputs)
   }
 
@@ -129,7 +131,7 @@ pub fn Watched.tick(edit self, inputs: Inputs) {
 // Only the saved memory is left. The witness starts again too, but remembers the ignitions.
 pub fn Watched.cut_power(edit self) {
   // **Power cuts.** A lockout survives.
-  claim if (old @controller).memory.is_locked() { @controller.memory.is_locked() }
+  claim if has_lockout((old @controller).memory) { has_lockout(@controller.memory) }
 
   @controller = Controller.power_up(@controller.settings, @controller.saved())
   @witness = proof_only(Witness { driven: @controller.outputs(), ignitions: @witness.ignitions })
