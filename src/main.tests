@@ -185,3 +185,153 @@ test "a kill, a power loss or a failing disk never earns another spark" with sce
     expect second.exit_code == 1 and not second.stdout.contains("damaged")
   })
 }
+
+const sound_start = """
+  0:00:00.0  powered up: clearing the flue
+  0:00:00.0  > demand on
+  0:00:10.0  standing by
+  0:00:10.1  checking that the sensors are at rest
+  0:00:13.1  fan on
+  0:00:14.9  fan up to speed
+  0:00:15.5  airflow proven: outlet valve open, to vent
+  0:00:18.5  testing the inlet valve
+  0:00:22.5  inlet valve open, to fill
+  0:00:25.5  testing the outlet valve
+  0:00:29.5  both valves hold: purging
+  0:00:44.5  igniter on
+  0:00:45.0  gas on
+  0:00:45.4  flame seen: igniter off
+  0:00:48.4  flame proven: heating
+  0:01:48.4  flame steady for a minute
+  """
+
+// Expects the log of a sound start as far as `stage`, and then `rest`.
+fn expect_log(outcome: CommandResult, exit_code: u8, stage: Str, rest: Str) {
+  expect outcome
+    == CommandResult { exit_code, stdout: "{sound_start.cut_text(stage).0}{stage}\n{rest}\n" }
+}
+
+fn expect_stuck_note(readings: Str) {
+  stdout = """
+    LOCKED OUT: the flame circuit was stuck on.
+    There's no heat until it's reset.
+
+    Check first, in this order:
+    1. control board
+       - the flame circuit was stuck on
+
+    Starts, newest first (! marks a poor reading):
+         fan      air      gas    light    flame  leakage  result
+       {readings}  the flame circuit was stuck on (lockout)
+
+    """
+  expect run_command("notes flat") == CommandResult { exit_code: 1, stdout }
+}
+
+test "a flame circuit that sticks during a burn locks out once, until it's reset" with scenarios {
+  with_tool(() => {
+    outcome = play("demand on\nwait 2m\nfault flame_circuit_stuck\nfault draught\nwait 1h\n")
+    expect_log(
+      outcome,
+      1,
+      "flame steady for a minute",
+      """
+        0:02:00.0  > fault flame_circuit_stuck
+        0:02:00.0  > fault draught
+        0:02:00.1  LOCKED OUT: the flame circuit was stuck on
+        """,
+    )
+    expect_stuck_note("1.8 s    0.6 s    0.5 s    0.4 s   4.8 µA   0.0 µA")
+
+    mending = "fault flame_circuit_stuck\ndemand on\nwait 1m\nfix flame_circuit_stuck\nwait 5s\n"
+    stdout = """
+      0:00:00.0  powered up LOCKED OUT: the flame circuit was stuck on
+      0:00:00.0  > fault flame_circuit_stuck
+      0:00:00.0  > demand on
+      0:01:00.0  > fix flame_circuit_stuck
+      0:01:00.1  waiting for a reset
+      0:01:05.0  > button down
+      0:01:08.0  > button up
+      0:01:08.1  reset
+      0:01:08.2  checking that the sensors are at rest
+      0:01:11.2  fan on
+      0:01:13.0  fan up to speed
+      0:01:13.6  airflow proven: outlet valve open, to vent
+      0:01:16.6  testing the inlet valve
+      0:01:20.6  inlet valve open, to fill
+      0:01:23.6  testing the outlet valve
+      0:01:27.6  both valves hold: purging
+      0:01:42.6  igniter on
+      0:01:43.1  gas on
+      0:01:43.5  flame seen: igniter off
+      0:01:46.5  flame proven: heating
+
+      """
+    expect play("{mending}button down\nwait 3s\nbutton up\nwait 1m\n") == CommandResult { stdout }
+  })
+}
+
+test "a flame circuit that sticks as the gas comes on proves no flame" with scenarios {
+  with_tool(() => {
+    outcome = play("demand on\nwait 45s\nfault flame_circuit_stuck\nwait 1m\n", "--attempts 5")
+    expect_log(
+      outcome,
+      1,
+      "gas on",
+      """
+        0:00:45.0  > fault flame_circuit_stuck
+        0:00:45.1  LOCKED OUT: the flame circuit was stuck on
+        """,
+    )
+    expect_stuck_note("1.8 s    0.6 s    0.5 s        -        -   0.0 µA")
+  })
+}
+
+test "a stuck flame circuit comes before another failure and the demand's end" with scenarios {
+  with_tool(() => {
+    upsets = "fault flame_circuit_stuck\nfault air_switch_stuck_open\ndemand off\n"
+    steps = "demand on\nwait 1m\n{upsets}wait 1\nfix flame_circuit_stuck\nwait 20s\n"
+    expect_log(
+      play(steps, "--flame-loss 10"),
+      1,
+      "flame proven: heating",
+      """
+        0:01:00.0  > fault flame_circuit_stuck
+        0:01:00.0  > fault air_switch_stuck_open
+        0:01:00.0  > demand off
+        0:01:00.1  LOCKED OUT: the flame circuit was stuck on
+        0:01:00.1  > fix flame_circuit_stuck
+        0:01:10.1  waiting for a reset
+        """,
+    )
+  })
+}
+
+test "a flame circuit that sticks with the gas off is a false flame" with scenarios {
+  with_tool(() => {
+    outcome = play("demand on\nwait 35s\nfault flame_circuit_stuck\nwait 1m\n")
+    expect_log(
+      outcome,
+      1,
+      "both valves hold: purging",
+      """
+        0:00:35.0  > fault flame_circuit_stuck
+        0:00:35.1  LOCKED OUT: a flame was sensed with the gas off
+        """,
+    )
+  })
+}
+
+test "a flame that goes out isn't blamed on a circuit that works" with scenarios {
+  with_tool(() => {
+    expect_log(
+      play("demand on\nwait 1m\nfault draught\nwait 5s\n"),
+      0,
+      "flame proven: heating",
+      """
+        0:01:00.0  > fault draught
+        0:01:00.8  attempt 1 of 3 failed: the flame went out
+        """,
+    )
+  })
+}
