@@ -1,7 +1,8 @@
 import ./plant { Fault, Percent, Plant }
+import ./sequence { FlameLossTicks }
 import ./starts { Failure }
 
-type FakeEeprom { memory: Memory = Memory.new(), is_broken: Bool = false }
+shared type FakeEeprom { memory: Memory = Memory.new(), is_broken: Bool = false }
 
 FakeEeprom is Eeprom {
   fn load(self) -> Memory { @memory }
@@ -129,26 +130,53 @@ test "a day's burn stops to prove the sensors, and catches one that has stuck me
 
 type Upset = fault(Fault, Percent) | fix(Fault) | toggle_demand | power_cut
 
-// The proofs are about what the sensors say. This looks at the simulated burner itself. A stuck
-// flame circuit is left out, as it hides a flame that goes out until the next start (NOTES.md).
-test "whatever breaks, gas never flows unlit for over three seconds" (upsets: List<(Upset, u8)>) {
-  var plant = calling_for_heat(), unlit_ticks = 0
-  var controller = with Board = edit plant { power_up(Settings {}) }
-  for (upset, seconds) in upsets {
-    for _ in 0..Int(seconds) * 10 {
+// Watches the simulated burner itself. Each upset comes so many ticks after the one before.
+fn check_unlit_gas(flame_loss: FlameLossTicks, upsets: [(Upset, Int)]) {
+  Eeprom.memory = Memory.new()
+  settings = Settings { flame_loss }
+  var plant = calling_for_heat(), unlit_ticks = 0, has_lit = false
+  var controller = with Board = edit plant { power_up(settings) }
+  for (upset, ticks) in upsets {
+    for _ in 0..ticks {
+      had_gas = plant.outputs.feeds_burner()
       _ = with Board = edit plant { tick(edit controller) }
-      is_unlit = plant.outputs.feeds_burner() and not plant.is_alight()
-      unlit_ticks = if is_unlit { unlit_ticks + 1 } else { 0 }
-      expect unlit_ticks <= 30
+      has_lit = had_gas and (has_lit or plant.is_alight())
+      unlit_ticks = if had_gas and not plant.is_alight() { unlit_ticks + 1 } else { 0 }
+      if unlit_ticks >= (if has_lit { flame_loss } else { 30 }) {
+        expect not plant.outputs.inlet and not plant.outputs.outlet
+      }
     }
 
     expect Eeprom.memory == controller.saved()
     match upset {
-      :fault(:flame_circuit_stuck, _) => {}
       :fault(fault, degree) => plant.set_fault(fault, degree)
       :fix(fault) => plant.set_fault(fault, 0)
       :toggle_demand => plant.demand = not plant.demand
-      :power_cut => controller = with Board = edit plant { power_up(Settings {}) }
+      :power_cut => controller = with Board = edit plant { power_up(settings) }
+    }
+  }
+}
+
+test "whatever breaks, gas flows unlit for no longer than it's allowed" (
+  flame_loss: FlameLossTicks,
+  upsets: List<(Upset, u8)>,
+) {
+  check_unlit_gas(flame_loss, upsets.map(((upset, seconds)) => (upset, Int(seconds) * 10)))
+}
+
+// The gas comes on at tick 450. The flame lights at 454, is proven at 484 and is steady at 1084.
+test "no fault hides a flame that's blown out, or that never lights" {
+  fault = each(Fault.all)
+  for at in [0, 449, 450, 453, 454, 483, 484, 1084] {
+    for gap in [0, 1, 5, 25] {
+      for flame_loss in [1, 8, 10] {
+        upsets: List<(Upset, Int)> = [
+          (:fault(fault, 100), at),
+          (:fault(:draught, 100), gap),
+          (:power_cut, 50),
+        ]
+        check_unlit_gas(u32(flame_loss), upsets)
+      }
     }
   }
 }

@@ -1,0 +1,48 @@
+// The flame rule, proved of the simulated burner itself and not of what its sensors say.
+//
+// Each tick is given a boiler in any state at all, so this covers any faults at any times. The
+// program never runs this code.
+import ./board { Outputs }
+import ./controller { Controller }
+import ./memory { Memory }
+import ./plant { Plant }
+import ./sequence { Settings }
+
+// What has really happened since the gas came on.
+spec data Burn {
+  has_lit: Bool = false,
+  unlit: Int = 0,  // Ticks in a row with no flame, up to the latest.
+}
+
+spec fn has_gas(outputs: Outputs) -> Bool { outputs.inlet and outputs.outlet }
+
+spec fn Burn.after_tick(self, outputs: Outputs, is_alight: Bool) -> Burn {
+  if not has_gas(outputs) { return Burn {} }
+  Burn { has_lit: @has_lit or is_alight, unlit: if is_alight { 0 } else { @unlit + 1 } }
+}
+
+pub type Burner { controller: Controller, burn: ProofOnly<Burn> }
+  // These carry the proof from tick to tick.
+  claim if @controller.phase == :spark { @burn.unlit == 0 and not @burn.has_lit }
+  claim if has_gas(@controller.outputs()) { counts_agree(@controller, @burn) }
+
+// A power cut shuts the valves, and then it begins here again.
+pub fn Burner.power_up(settings: Settings, memory: Memory) -> Burner {
+  Burner { controller: Controller.power_up(settings, memory), burn: proof_only(Burn {}) }
+}
+
+pub fn Burner.tick(edit self, plant: Plant) {
+  // Both valves shut within the set ticks of the flame going out, or within three seconds if it
+  // never lights.
+  claim if @burn.unlit >= (if @burn.has_lit { (old @controller).settings.flame_loss } else { 30 }) {
+    not @controller.outputs().inlet and not @controller.outputs().outlet
+  }
+
+  @burn = proof_only(@burn.after_tick(@controller.outputs(), plant.is_alight()))
+  _ = @controller.tick(plant.inputs())
+}
+
+spec fn counts_agree(controller: Controller, burn: Burn) -> Bool {
+  if controller.phase == :trial { return burn.unlit <= controller.ticks }
+  burn.has_lit and burn.unlit <= controller.dark_ticks
+}
