@@ -3,7 +3,7 @@
 // Each tick is given a boiler in any state at all, so this covers any faults at any times. The
 // program never runs this code.
 import ./board { Outputs }
-import ./controller { Controller }
+import ./controller { Controller, Event }
 import ./memory { Memory }
 import ./plant { Plant }
 import ./sequence { Settings }
@@ -24,6 +24,7 @@ spec fn Burn.after_tick(self, outputs: Outputs, is_alight: Bool) -> Burn {
 pub type Burner { controller: Controller, burn: ProofOnly<Burn> }
   // These carry the proof from tick to tick.
   claim if @controller.phase == :spark { @burn.unlit == 0 and not @burn.has_lit }
+  claim if @controller.memory.latch is :locked(_) { @controller.phase.stage == :idle }
   claim if has_gas(@controller.outputs()) { counts_agree(@controller, @burn) }
 
 // A power cut shuts the valves, and then it begins here again.
@@ -31,15 +32,27 @@ pub fn Burner.power_up(settings: Settings, memory: Memory) -> Burner {
   Burner { controller: Controller.power_up(settings, memory), burn: proof_only(Burn {}) }
 }
 
-pub fn Burner.tick(edit self, plant: Plant) {
+pub fn Burner.tick(edit self, plant: Plant) -> Event? {
   // Both valves shut within the set ticks of the flame going out, or within three seconds if it
   // never lights.
   claim if @burn.unlit >= (if @burn.has_lit { (old @controller).settings.flame_loss } else { 30 }) {
     not @controller.outputs().inlet and not @controller.outputs().outlet
   }
 
+  // A circuit that's stuck with the gas on leaves only the fan running, and locks out.
+  claim if plant.has(:flame_circuit_stuck) and has_gas((old @controller).outputs()) {
+    @controller.outputs() == Outputs { fan: true }
+      and @controller.saved().latch == :locked(:circuit_stuck)
+  }
+
+  // A circuit that works is never reported as stuck.
+  claim if result == :failed(:circuit_stuck) { plant.has(:flame_circuit_stuck) }
+  claim if @controller.saved().latch == :locked(:circuit_stuck) {
+    plant.has(:flame_circuit_stuck) or (old @controller).memory.latch == :locked(:circuit_stuck)
+  }
+
   @burn = proof_only(@burn.after_tick(@controller.outputs(), plant.is_alight()))
-  _ = @controller.tick(plant.inputs())
+  @controller.tick(plant.inputs())
 }
 
 spec fn counts_agree(controller: Controller, burn: Burn) -> Bool {

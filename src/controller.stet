@@ -61,6 +61,11 @@ pub fn Controller.tick(edit self, inputs: Inputs) -> Event? {
   if not @memory.is_locked() { @button = :unproven }
   is_reset = @memory.is_locked() and @button.sample(inputs.reset_button)
 
+  // The circuit that caused this lockout isn't reported again, and the fan's run can't end yet.
+  if inputs.fails_self_check and @memory.latch == :locked(:circuit_stuck) {
+    return if is_reset { @reset() } else { none }
+  }
+
   situation = Situation { phase: @phase, ticks: @ticks, dark_ticks: @dark_ticks, inputs, signal }
   match situation.verdict(@settings) {
     // A false flame goes on through its own lockout, and mustn't fill the ring.

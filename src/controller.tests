@@ -98,6 +98,57 @@ test "a false flame is recorded once, and keeps the fan running" {
   expect controller.outputs() == Outputs { fan: true }
 }
 
+const stuck = Inputs { rod: Rod { forward: 50, reverse: 2 }, fails_self_check: true }
+
+test "a circuit that sticks with the gas on is recorded once, with the readings so far" {
+  (phase, start) = each(
+    (Phase.trial, Start {}),
+    (Phase.settle, Start { light_ticks: 1 }),
+    (Phase.burning, Start { light_ticks: 1, flame: 48 }),
+    (Phase.steady, Start { light_ticks: 1, flame: 48 }),
+  )
+  var controller = controller_at(phase, Settings { attempts: 5 })
+  expect controller.tick(stuck) == :failed(:circuit_stuck)
+  if each(true, false) {
+    controller = Controller.power_up(Settings {}, controller.saved())
+  }
+
+  for _ in 0..500 { expect controller.tick(stuck) is none }
+
+  timed = Start { ..start, fan_ticks: 1, air_ticks: 1, gas_ticks: 1, leakage: 0 }
+  expect controller.saved().starts.newest_first()
+    == [Start { ..timed, failure: :circuit_stuck, locked_out: true }]
+}
+
+fn stuck_controller() -> Controller {
+  var controller = controller_at(:burning)
+  _ = controller.tick(stuck)
+  controller
+}
+
+test "the fan runs on until a stuck circuit is mended, even if damp hides its false flame" {
+  var controller = stuck_controller()
+  inputs = Inputs { ..stuck, rod: each(stuck.rod, Rod { forward: 150, reverse: 102 }) }
+  for _ in 0..500 { _ = controller.tick(inputs) }
+  expect controller.outputs() == Outputs { fan: true }
+  expect controller.tick(Inputs {}) == :entered(:standby)
+  expect controller.tick(inputs) is none
+}
+
+test "a circuit that's still stuck after a reset is a false flame" {
+  var controller = stuck_controller()
+  _ = controller.tick(stuck)
+  for _ in 0..30 { _ = controller.tick(Inputs { ..stuck, reset_button: true }) }
+  expect controller.tick(stuck) == :reset
+  expect controller.tick(stuck) == :failed(:false_flame)
+}
+
+test "a stuck circuit's lockout doesn't hide a false flame once the circuit is mended" {
+  var controller = stuck_controller()
+  controller.run_to(:standby)
+  expect controller.tick(Inputs { ..stuck, fails_self_check: false }) == :failed(:false_flame)
+}
+
 fn locked_controller() -> Controller {
   var memory = Memory.new()
   memory.record_failure(Start {}, :inlet_leak, 3)

@@ -37,7 +37,7 @@ fn suspects(failure: Failure) -> List<(Part, Int)> {
     :faint_flame => [(:flame_rod, 90), (:gas_supply, 10)]
     :flame_lost => [(:flue, 45), (:flame_rod, 35), (:outlet_valve, 20)]
     :cut_short => [(:wiring, 100)]
-    :memory_damaged => [(:control_board, 100)]
+    :memory_damaged | :circuit_stuck => [(:control_board, 100)]
   }
 }
 

@@ -109,7 +109,7 @@ test "a memory that can't be stored switches everything off, and never sparks" {
 
 test "a day's burn stops to prove the sensors, and catches one that has stuck meanwhile" {
   (fault, failure) = each(
-    (Fault.flame_circuit_stuck, Failure.false_flame),
+    (Fault.fan_sensor_stuck, Failure.fan_wont_stop),
     (Fault.air_switch_stuck_closed, Failure.air_wont_open),
   )
   var plant = calling_for_heat()

@@ -47,6 +47,8 @@ pub fn Plant.new() -> Plant { Plant {} }
 
 pub fn Plant.set_fault(edit self, fault: Fault, degree: Percent) { @faults[Int(fault)] = degree }
 
+pub fn Plant.has(self, fault: Fault) -> Bool { @degree(fault) > 0 }
+
 pub fn Plant.is_alight(self) -> Bool { @flame_ticks > 0 }
 
 pub fn Plant.inputs(self) -> Inputs {
@@ -57,6 +59,7 @@ pub fn Plant.inputs(self) -> Inputs {
     air_switch: @switch(@air_pressure >= 600, :air_switch_stuck_open, :air_switch_stuck_closed),
     gas_switch: @switch(@gas_pressure >= 500, :gas_switch_stuck_open, :gas_switch_stuck_closed),
     rod: @rod(),
+    fails_self_check: @has(:flame_circuit_stuck),
   }
 }
 
@@ -76,8 +79,6 @@ pub Plant is Board {
 }
 
 fn Plant.degree(self, fault: Fault) -> Percent { @faults[Int(fault)] }
-
-fn Plant.has(self, fault: Fault) -> Bool { @degree(fault) > 0 }
 
 // What a fault leaves of a sound boiler's amount.
 fn Plant.reduced(self, amount: Level, fault: Fault) -> Level {

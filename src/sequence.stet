@@ -66,6 +66,7 @@ pub data Situation {
 
 // The checks that run on every tick come first, and then the phase's own.
 pub fn Situation.verdict(self, settings: Settings) -> Verdict {
+  if @inputs.fails_self_check and @phase.outputs().feeds_burner() { return :abort(:circuit_stuck) }
   if @has_false_flame() { return :abort(:false_flame) }
   if @airflow_failure() is some(failure) { return :abort(failure) }
 

@@ -24,6 +24,7 @@ pub table Failure | is_dangerous: Bool | symptom: Str {
   flame_lost      | false              | "the flame went out"
   cut_short       | false              | "the power or the demand stopped during ignition"
   memory_damaged  | true               | "the controller's memory was damaged"
+  circuit_stuck   | true               | "the flame circuit was stuck on"
 }
 
 // A measurement is none if the start didn't get that far.

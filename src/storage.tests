@@ -1,3 +1,4 @@
+import codec
 import system { FakeDisk }
 import ./starts { Start }
 
@@ -32,4 +33,15 @@ test "a stored lockout outlasts a power cut" with Fs, Disk, FileInfo, FileContro
   with Eeprom = Storage.open("flat") { expect Eeprom.store(locked_memory()) == :done }
   Disk.restart(each(0..10))
   expect read("flat") == locked_memory()
+}
+
+test "a memory that the first version wrote still opens" {
+  hex = "82c26d7cb4c1858ec0534d825ed1d8f40368886a2f6a313e37f65aa65dd798cc"
+    + "b858cb00e012040005061830886a2f6a313e37f65aa65dd798ccb858cb00c090"
+    + "111204000406e0886a2f6a313e37f65aa65dd798ccb858cbe0c0534de0e001e0"
+    + "e0e0e0e0e0e0e06c705b23"
+  memory = decode(codec.from_hex(hex) else panic("it's hex"))
+  expect memory.latch == :locked(:false_flame)
+  expect memory.starts.newest_first().map(start => start.failure)
+    == [:false_flame, :cut_short, none]
 }
