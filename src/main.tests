@@ -335,3 +335,38 @@ test "a flame that goes out isn't blamed on a circuit that works" with scenarios
     )
   })
 }
+
+test "a flame that the rod can't see still shuts the valves when it goes out" with scenarios {
+  with_tool(() => {
+    (fault, symptom) = each(
+      ("rod_dirty", "the burner didn't light"),
+      ("rod_damp", "current leaked both ways through the flame rod"),
+    )
+    outcome = play("demand on\nwait 45s\nfault {fault}\nwait 1s\nfault draught\nwait 5s\n")
+    expect_log(
+      outcome,
+      0,
+      "gas on",
+      """
+        0:00:45.0  > fault {fault}
+        0:00:46.0  > fault draught
+        0:00:46.8  attempt 1 of 3 failed: {symptom}
+        """,
+    )
+  })
+}
+
+test "a flame that the rod can't see, and that stays alight, gets the whole trial" with scenarios {
+  with_tool(() => {
+    outcome = play("demand on\nwait 45s\nfault rod_dirty\nwait 5s\n", "--flame-loss 1")
+    expect_log(
+      outcome,
+      0,
+      "gas on",
+      """
+        0:00:45.0  > fault rod_dirty
+        0:00:48.0  attempt 1 of 3 failed: the burner didn't light
+        """,
+    )
+  })
+}
