@@ -1,7 +1,7 @@
 # Notes
 
 ## Open questions
-None.
+- **May a run without a stuck circuit change, where rule 2 needs it to?** Such runs were meant to keep their logs and timings, but in one case the two clash, and rule 2 was kept. A dirty or damp rod can miss a flame that lights during the trial. If that flame goes out, a photocell ends the trial within the set ticks, where it would have run its three seconds. The failure is still named by what the rod shows. The photocell does nothing else, and no fault breaks it.
 
 ## Rules that must always hold
 1. Ignition never begins without a full purge with proven airflow.

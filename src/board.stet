@@ -8,6 +8,7 @@ pub data Inputs {
   air_switch: Bool = false,  // Closed by the air that the fan moves through the flue.
   gas_switch: Bool = false,  // Closed by pressure in the space between the two valves.
   rod: Rod = Rod {},
+  photocell: Bool = false,  // Sees the flame's light. It can end a trial, but never proves a flame.
 
   // On every tick, the flame circuit is cut off from the rod for an instant. A circuit that works
   // then shows no current, whatever the flame or the damp is doing.

@@ -56,6 +56,7 @@ pub fn Burner.tick(edit self, plant: Plant) -> Event? {
 }
 
 spec fn counts_agree(controller: Controller, burn: Burn) -> Bool {
-  if controller.phase == :trial { return burn.unlit <= controller.ticks }
-  burn.has_lit and burn.unlit <= controller.dark_ticks
+  if controller.phase != :trial { return burn.has_lit and burn.unlit <= controller.dark_ticks }
+  burn.has_lit == (controller.last_glow is not none)
+    and burn.unlit <= controller.ticks - (controller.last_glow else 0)
 }

@@ -13,6 +13,7 @@ pub type Controller {
   pub readonly phase: Phase = :post_purge,
   pub readonly ticks: Ticks = 0,
   pub readonly dark_ticks: Ticks = 0,
+  pub readonly last_glow: Ticks? = none,
   pub readonly button: Button = :unproven,
   start: Start = Start {},  // The start that's under way. It joins the ring when it ends.
 }
@@ -66,7 +67,15 @@ pub fn Controller.tick(edit self, inputs: Inputs) -> Event? {
     return if is_reset { @reset() } else { none }
   }
 
-  situation = Situation { phase: @phase, ticks: @ticks, dark_ticks: @dark_ticks, inputs, signal }
+  situation = Situation {
+    phase: @phase,
+    ticks: @ticks,
+    dark_ticks: @dark_ticks,
+    inputs,
+    signal,
+    last_glow: @last_glow,
+  }
+
   match situation.verdict(@settings) {
     // A false flame goes on through its own lockout, and mustn't fill the ring.
     :abort(failure) if @memory.latch != :locked(failure) => @give_up(failure)
@@ -82,6 +91,7 @@ pub fn Controller.tick(edit self, inputs: Inputs) -> Event? {
 // Takes the readings that don't wait for their phase to end well.
 fn Controller.measure(edit self, inputs: Inputs) {
   if @phase == :rest_check { @start.leakage = inputs.rod.reverse }
+  if @phase == :trial and inputs.photocell { @last_glow = @ticks }
   if @phase == :fill and inputs.gas_switch and @start.gas_ticks is none {
     @start.gas_ticks = @ticks
   }
@@ -129,4 +139,5 @@ fn Controller.shut_down(edit self) {
 fn Controller.enter(edit self, phase: Phase) {
   @phase = phase
   @ticks = 0
+  @last_glow = none
 }

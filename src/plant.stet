@@ -59,6 +59,7 @@ pub fn Plant.inputs(self) -> Inputs {
     air_switch: @switch(@air_pressure >= 600, :air_switch_stuck_open, :air_switch_stuck_closed),
     gas_switch: @switch(@gas_pressure >= 500, :gas_switch_stuck_open, :gas_switch_stuck_closed),
     rod: @rod(),
+    photocell: @is_alight(),
     fails_self_check: @has(:flame_circuit_stuck),
   }
 }

@@ -62,6 +62,7 @@ pub data Situation {
   dark_ticks: Ticks,  // How long the burner has had gas and no flame.
   inputs: Inputs,
   signal: Signal,
+  last_glow: Ticks? = none,  // The last tick of the trial on which the photocell saw a flame.
 }
 
 // The checks that run on every tick come first, and then the phase's own.
@@ -82,6 +83,7 @@ pub fn Situation.verdict(self, settings: Settings) -> Verdict {
     :purge => @hold(@signal != :leakage, settings.purge, :spark, :leakage)
     :spark => @hold(@signal != :leakage, spark_ticks, :trial, :leakage)
     :trial if @signal == :flame => :go(:settle)
+    :trial if @has_lost_unseen_flame(settings) => :abort(@flame_failure())
     :trial => if @ticks < trial_ticks { :stay } else { :abort(@flame_failure()) }
     :settle | :burning | :steady if not @inputs.gas_switch => :abort(:gas_lost)
     :settle => @hold(@signal == :flame, settle_ticks, :burning, @flame_failure())
@@ -95,6 +97,11 @@ pub fn Situation.verdict(self, settings: Settings) -> Verdict {
 fn Situation.has_false_flame(self) -> Bool {
   may_linger = @phase == :post_purge and @ticks <= afterburn_ticks
   @signal == :flame and not @phase.outputs().feeds_burner() and not may_linger
+}
+
+// A dirty or damp rod can miss a flame that lights, and so would miss its going out.
+fn Situation.has_lost_unseen_flame(self, settings: Settings) -> Bool {
+  @last_glow is some(glow) and @ticks - glow >= settings.flame_loss
 }
 
 // Once the airflow has been proven, it has to last until the burner is shut down.
