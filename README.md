@@ -2,7 +2,7 @@
 
 Lights and supervises a simulated boiler, and turns its failed starts into a note for a repairs desk. The boiler, its timings and its faults are invented. Don't use this on a real one.
 
-Each start checks that the sensors are at rest, sees the fan sensor and the air switch change, tests the two gas valves one at a time with the pressure switch between them, purges, and then lights. The flame rod is read on every tick, which is a tenth of a second. The last eight starts are kept with their timings, which show a part that's wearing out.
+Each start checks that the sensors are at rest, sees the fan sensor and the air switch change, tests the two gas valves one at a time with the pressure switch between them, purges, and then lights. The flame rod is read on every tick, which is a tenth of a second, and its circuit checks itself as often. A photocell watches for a flame that the rod misses while the burner is being lit. The last eight starts are kept with their timings, which show a part that's wearing out.
 
 ## Running it
 Build it with `stet build`, which writes tmp/main.
@@ -61,6 +61,11 @@ These hold for any sensor readings, under any one choice of the options, with po
 - A locked-out boiler has no gas and no spark. Only a deliberate press ends the lockout, and a power cut doesn't.
 - Each of the controller's ticks finishes, without a panic.
 
+These hold of the simulated burner itself, with any faults at any times (src/burner.stet). No fault breaks the self-check or the photocell.
+- Both valves are switched off within the set ticks of the real flame going out, and within three seconds if it never lights.
+- A flame circuit that's stuck on a tick when both valves are open leaves only the fan running, and locks out with that as the cause.
+- A flame circuit that works never causes that failure or that lockout.
+
 It's also proved that:
 - Every failure that the controller reports uses up an attempt or locks out, and a tick doesn't allocate (src/controller.stet).
 - The board gets the controller's outputs, each change to the memory is handed to storage, and an attempt is stored before its spark. If storing fails, everything is switched off (src/driver.stet).
@@ -68,6 +73,6 @@ It's also proved that:
 - The ring forgets only its oldest start (src/starts.stet).
 
 ## What's only tested
-That a sound boiler does light, which failure a fault is reported as, the diagnosis and its wording, the simulated boiler, and reading and playing a script. So is the memory's file: that it outlasts kills, power losses and a failing disk, that damage to it is noticed, and that two commands at once take turns.
+That a sound boiler does light, which failure any other fault is reported as, that a stuck circuit is recorded once and keeps the fan running, the diagnosis and its wording, the simulated boiler, and reading and playing a script. So is the memory's file: that it outlasts kills, power losses and a failing disk, that damage to it is noticed, that an older version's file opens, and that two commands at once take turns.
 
 NOTES.md has the open questions and the smaller rules.

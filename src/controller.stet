@@ -62,7 +62,7 @@ pub fn Controller.tick(edit self, inputs: Inputs) -> Event? {
   if not @memory.is_locked() { @button = :unproven }
   is_reset = @memory.is_locked() and @button.sample(inputs.reset_button)
 
-  // The circuit that caused this lockout isn't reported again, and the fan's run can't end yet.
+  // Until it's mended, the circuit that caused this lockout adds no failure, and the fan runs on.
   if inputs.fails_self_check and @memory.latch == :locked(:circuit_stuck) {
     return if is_reset { @reset() } else { none }
   }
