@@ -51,6 +51,9 @@ pub fn Burner.tick(edit self, plant: Plant) -> Event? {
     plant.has(:flame_circuit_stuck) or (old @controller).memory.latch == :locked(:circuit_stuck)
   }
 
+  // It's the same tick that the driver claims to run.
+  claim (@controller, result) == (old @controller).after_tick(plant.inputs())
+
   @burn = proof_only(@burn.after_tick(@controller.outputs(), plant.is_alight()))
   @controller.tick(plant.inputs())
 }

@@ -88,6 +88,13 @@ pub fn Controller.tick(edit self, inputs: Inputs) -> Event? {
   }
 }
 
+// A tick as a value, for the claims which say that a caller runs just this one.
+pub fn Controller.after_tick(self, inputs: Inputs) -> (Controller, Event?) {
+  var next = copy self
+  event = next.tick(inputs)
+  (next, event)
+}
+
 // Takes the readings that don't wait for their phase to end well.
 fn Controller.measure(edit self, inputs: Inputs) {
   if @phase == :rest_check { @start.leakage = inputs.rod.reverse }

@@ -15,6 +15,10 @@ pub data NotStored { reason: Text }
 
 pub fn power_up(settings: Settings) -> Controller {
   claim last Eeprom.load() returned loaded and result == Controller.power_up(settings, loaded)
+  claim last Board.drive(driven) returned _ and driven == Outputs { fan: true }
+  claim Board.drive.calls.size == 1
+  claim never uses Board.next_tick
+  claim never uses Eeprom.store
 
   controller = Controller.power_up(settings, Eeprom.load())
   Board.drive(controller.outputs())
@@ -29,6 +33,29 @@ spec fn has_fewer_attempts(now: Memory, earlier: Memory) -> Bool {
 // Runs one tick. If the memory can't be stored, it switches everything off and fails.
 pub fn tick(edit controller: Controller) -> Event? {
   spec earlier = old controller
+
+  // One tick passes, and the controller takes its readings once, just as the board gave them.
+  claim Board.next_tick.calls.size == 1
+  claim if succeeds {
+    last Board.next_tick() returned inputs and (controller, result) == earlier.after_tick(inputs)
+  }
+
+  // Nothing else is driven or stored, even for a moment.
+  claim before Board.drive(driven) {
+    last Board.next_tick() returned inputs
+      and (driven == earlier.after_tick(inputs).0.outputs() or driven == Outputs {})
+  }
+
+  claim before Eeprom.store(stored) {
+    last Board.next_tick() returned inputs and stored == earlier.after_tick(inputs).0.saved()
+  }
+
+  // It fails only if the memory wasn't stored, and then it's as if the power had been cut.
+  claim fails == (Eeprom.store called and not (last Eeprom.store(_) returned :done))
+  claim if fails {
+    last Board.next_tick() returned inputs
+      and controller == Controller.power_up(earlier.settings, earlier.after_tick(inputs).0.saved())
+  }
 
   // The board is left with the controller's outputs, or with everything off after a failure.
   claim last Board.drive(driven) returned _

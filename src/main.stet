@@ -3,7 +3,9 @@ import cli
 import io
 import system
 import ./bench
+import ./board { Board }
 import ./button { min_press_ticks }
+import ./controller { Controller }
 import ./driver { Eeprom, NotStored }
 import ./log
 import ./memory { Memory }
@@ -12,6 +14,13 @@ import ./plant { Fault }
 import ./script { BadLine, Step }
 import ./sequence { Settings }
 import ./storage { Storage }
+
+// The safety claims are about the driver's ticks, so nothing else may step the controller, work the
+// board or change the memory.
+claim never uses Controller.tick except [driver.tick]
+claim never uses Controller.power_up except [driver.power_up, driver.tick]
+claim never uses Board except [driver.power_up, driver.tick]
+claim never uses Eeprom.store except [driver.tick]
 
 // Lights and supervises a simulated boiler. FOLDER holds one boiler's memory.
 type Command =

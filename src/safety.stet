@@ -125,6 +125,9 @@ pub fn Watched.tick(edit self, inputs: Inputs) {
   claim terminates
   claim @controller.settings == settings
 
+  // It's the same tick that the driver claims to run.
+  claim @controller == (old @controller).after_tick(inputs).0
+
   _ = @controller.tick(inputs)
   @witness = proof_only(@witness.sensing(inputs).driving(@controller.outputs()))
 }
