@@ -1,9 +1,10 @@
 // Plays a script: the driver runs the simulated boiler, and what happens is logged.
 import ./board { Board, Outputs }
-import ./controller { Controller }
+import ./controller { Controller, Event }
 import ./driver
 import ./log
 import ./plant { Plant }
+import ./rig { Rig }
 import ./script { Step }
 import ./sequence { Settings }
 
@@ -14,11 +15,18 @@ type Bench {
   now: Size = 0,
 }
 
+// The boiler has the controller's outputs, or none while the power is off.
+spec fn Bench.is_wired(self) -> Bool {
+  @plant.outputs == if @controller is some(controller) { controller.outputs() } else { Outputs {} }
+}
+
 // The power comes on at the start and is cut at the end. `note` gets each line and its time.
 pub fn play<E>(steps: [Step], settings: Settings, note: fn(Size, Str) fails E) {
   var bench = Bench { settings }
   bench.power_on(note)
   for step in steps {
+    invariant bench.is_wired() and bench.settings == settings
+
     if step is not :wait(_) { note(bench.now, "> {log.step_text(step)}") }
     match step {
       :wait(ticks) => bench.wait(ticks, note)
@@ -32,6 +40,9 @@ pub fn play<E>(steps: [Step], settings: Settings, note: fn(Size, Str) fails E) {
 }
 
 fn Bench.power_on<E>(edit self, note: fn(Size, Str) fails E) {
+  proved require @is_wired()
+  claim @is_wired() or fails
+
   if @controller is not none { return }
   controller = with Board = edit @plant { driver.power_up(@settings) }
   note(@now, log.power_up_text(controller.memory))
@@ -40,22 +51,34 @@ fn Bench.power_on<E>(edit self, note: fn(Size, Str) fails E) {
 
 // The controller gets no warning, and the valves spring shut.
 fn Bench.power_off(edit self) {
+  claim @controller is none and @plant.outputs == Outputs {}
+
   @controller = none
   @plant.outputs = Outputs {}
 }
 
 fn Bench.wait<E>(edit self, ticks: Size, note: fn(Size, Str) fails E) {
+  proved require @is_wired()
+  claim @is_wired() or fails
+
   began = @now
   @now += ticks
   if edit @controller is some(controller) {
-    with Board = edit @plant {
-      for tick in 1..=ticks {
-        if driver.tick(edit controller) is some(event) {
-          note(began + tick, log.event_text(event, controller))
-        }
+    for tick in 1..=ticks {
+      if run_tick(edit controller, edit @plant) is some(event) {
+        note(began + tick, log.event_text(event, controller))
       }
     }
   } else {
     for _ in 0..ticks { @plant.advance() }
   }
+}
+
+// Ties the program to the proofs about the simulated boiler, which are about a Rig.
+fn run_tick(edit controller: Controller, edit plant: Plant) -> Event? {
+  spec earlier = Rig { controller: old controller, plant: old plant }
+  proved require Rig { controller, plant }.is_wired()
+  claim if succeeds { (Rig { controller, plant }, result) == earlier.after_tick() }
+
+  with Board = edit plant { driver.tick(edit controller) }
 }

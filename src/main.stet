@@ -21,6 +21,7 @@ claim never uses Controller.tick except [driver.tick]
 claim never uses Controller.power_up except [driver.power_up, driver.tick]
 claim never uses Board except [driver.power_up, driver.tick]
 claim never uses Eeprom.store except [driver.tick]
+claim never uses driver.tick except [bench.run_tick]
 
 // Lights and supervises a simulated boiler. FOLDER holds one boiler's memory.
 type Command =

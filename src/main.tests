@@ -86,6 +86,24 @@ test "power cuts while it's heating never lock a sound boiler out" with scenario
   })
 }
 
+test "switching on the power restarts the controller only if it was off" with scenarios {
+  with_tool(() => {
+    steps = "demand on\nwait 1m\npower on\nwait 1s\npower off\nwait 5s\npower on\nwait 10s\n"
+    expect_log(
+      play(steps),
+      0,
+      "flame proven: heating",
+      """
+        0:01:00.0  > power on
+        0:01:01.0  > power off
+        0:01:06.0  > power on
+        0:01:06.0  powered up: clearing the flue
+        0:01:16.0  standing by
+        """,
+    )
+  })
+}
+
 test "a damaged memory is a lockout, and is left as it was" with scenarios {
   with_tool(() => {
     write_file("flat/memory", "rubbish")
