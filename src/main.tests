@@ -71,6 +71,26 @@ test "a lockout outlasts the command and a larger allowance, until the button is
   })
 }
 
+test "runs with different allowances share one count of attempts" with scenarios {
+  with_tool(() => {
+    // Each run is cut off in its first ignition.
+    (allowances, sparks) = each(
+      ("1 5 5 5 5 5", 1),
+      ("2 5 5 5 5 5", 5),
+      ("5 2 5 5 5 5", 2),
+      ("5 5 5 1 5 5", 4),
+      ("2 3 4 5 5 5", 5),
+    )
+    var log_text = ""
+    for allowed in allowances.words() {
+      log_text += play("demand on\nwait 46s\n", "--attempts {allowed}").stdout
+    }
+
+    expect log_text.count("igniter on") == sparks
+    expect run_command("notes flat").exit_code == 1
+  })
+}
+
 test "a power cut during each ignition ends in a lockout" with scenarios {
   with_tool(() => {
     outcome = play("demand on\n" + "wait 46s\npower off\nwait 1\npower on\n".repeat(5))

@@ -1,13 +1,23 @@
-// The safety rules, proved for any readings in any order, with power cuts between any two ticks.
+// The safety rules, proved for any readings in any order, with power cuts between any two ticks,
+// and any options after each.
 //
 // A witness stands at the wires and keeps its own counts. It knows nothing of the controller's
-// phases or timers, and the rules are claims about what it sees. The program never runs this code.
+// phases or timers, and the rules are claims about what it sees. The program doesn't run this
+// code, but its driver claims to run the same ticks.
 import ./board { Inputs, Outputs }
 import ./controller { Controller }
 import ./memory { Memory }
 import ./sequence { Settings }
 
-// Each count but `ignitions` is of ticks in a row, up to the latest.
+// Each run of the command has its own allowance, and an ignition is judged by the one it began
+// under.
+spec data Tries {
+  ignitions: Int = 0,
+  most_allowed: Int = 0,   // The largest allowance that any of them had.
+  is_spent: Bool = false,  // One of them was the last that its allowance gave, or was beyond it.
+}
+
+// Each count is of ticks in a row, up to the latest.
 spec data Witness {
   driven: Outputs = Outputs {},
   was_still: Bool = false,    // Both air sensors were off, just before the fan was switched on.
@@ -19,7 +29,8 @@ spec data Witness {
   dark: Int = 0,              // Gas at the burner, and no flame.
   lit: Int = 0,               // Gas at the burner, and a flame with no spark.
   has_lit: Bool = false,      // There has been a flame since the gas came on.
-  ignitions: Int = 0,         // Since the last deliberate press, or three seconds of `lit`.
+  heated: Int = 0,            // Gas at the burner, and no spark.
+  tries: Tries = Tries {},    // Since the last deliberate press, or three seconds of `lit`.
   was_up: Bool = false,       // The button has been up since the power came on.
   held: Int = 0,              // The button down, after it was up.
 }
@@ -56,22 +67,31 @@ spec fn Witness.sensing(self, inputs: Inputs) -> Witness {
     dark: if has_gas and not has_flame { @dark + 1 } else { 0 },
     lit,
     has_lit: has_gas and (@has_lit or has_flame),
-    ignitions: if lit >= 30 or @sees_deliberate_press(inputs) { 0 } else { @ignitions },
+    heated: if has_gas and not @driven.igniter { @heated + 1 } else { 0 },
+    tries: if lit >= 30 or @sees_deliberate_press(inputs) { Tries {} } else { @tries },
     was_up: @was_up or not inputs.reset_button,
     held: if inputs.reset_button and @was_up { @held + 1 } else { 0 },
   }
 }
 
-spec fn Witness.driving(self, outputs: Outputs) -> Witness {
+spec fn Witness.driving(self, outputs: Outputs, allowed: Int) -> Witness {
   begins = outputs.igniter and not @driven.igniter
-  Witness { ..self, driven: outputs, ignitions: if begins { @ignitions + 1 } else { @ignitions } }
+  Witness { ..self, driven: outputs, tries: if begins { @tries.one_more(allowed) } else { @tries } }
+}
+
+spec fn Tries.one_more(self, allowed: Int) -> Tries {
+  Tries {
+    ignitions: @ignitions + 1,
+    most_allowed: max(@most_allowed, allowed),
+    is_spent: @is_spent or @ignitions + 1 >= allowed,
+  }
 }
 
 pub type Watched { controller: Controller, witness: ProofOnly<Witness> }
   // **Attempts.** There are never more ignitions in a row than are allowed, whatever the power
   // does, and from the moment that the last one begins, a power cut leaves a lockout.
-  claim @witness.ignitions <= @controller.settings.attempts
-  claim if @witness.ignitions == @controller.settings.attempts { has_lockout(@controller.saved()) }
+  claim @witness.tries.ignitions <= @witness.tries.most_allowed
+  claim if @witness.tries.is_spent { has_lockout(@controller.saved()) }
 
   // **Lockout.** A boiler that's locked out has both valves shut and no spark.
   claim if has_lockout(@controller.memory) {
@@ -82,8 +102,11 @@ pub type Watched { controller: Controller, witness: ProofOnly<Witness> }
   claim @witness.driven == @controller.outputs()
   claim if @witness.has_gas() { @controller.dark_ticks < 30 }
   claim if @controller.last_glow is some(glow) { glow <= @controller.ticks }
+  claim if not @witness.tries.is_spent and @witness.tries.ignitions > 0 {
+    @witness.tries.ignitions < @witness.tries.most_allowed
+  }
   claim counts_agree(@controller, @witness)
-  claim attempts_agree(@controller, @witness)
+  claim attempts_agree(@controller, @witness.tries)
   claim button_agrees(@controller, @witness)
 
 pub fn Watched.new(settings: Settings, memory: Memory) -> Watched {
@@ -115,6 +138,15 @@ pub fn Watched.tick(edit self, inputs: Inputs) {
     not (@witness.driven.inlet or @witness.driven.outlet or @witness.driven.igniter)
   }
 
+  // **Attempts.** No ignition follows the last allowed one, even in a run that allows more.
+  claim if seen.tries.is_spent and not seen.driven.igniter { not @witness.driven.igniter }
+
+  // They only come back a minute after a flame is proven, or when the demand ends with one.
+  claim if (old @controller).memory.latch is :open(earlier)
+      and @controller.memory.latch is :open(now) {
+    now >= earlier or seen.heated >= 630 or (seen.heated > 30 and not inputs.demand)
+  }
+
   // **Reset.** Only a deliberate press ends a lockout.
   claim if has_lockout((old @controller).memory) and not has_lockout(@controller.memory) {
     (old @witness).sees_deliberate_press(inputs)
@@ -129,26 +161,38 @@ pub fn Watched.tick(edit self, inputs: Inputs) {
   claim @controller == (old @controller).after_tick(inputs).0
 
   _ = @controller.tick(inputs)
-  @witness = proof_only(@witness.sensing(inputs).driving(@controller.outputs()))
+  @witness = proof_only(@witness.sensing(inputs).driving(@controller.outputs(), settings.attempts))
 }
 
-// Only the saved memory is left. The witness starts again too, but remembers the ignitions.
-pub fn Watched.cut_power(edit self) {
+// Only the saved memory is left, and the next run may have other options. The witness starts again
+// too, but remembers the ignitions.
+pub fn Watched.cut_power(edit self, settings: Settings) {
   // **Power cuts.** A lockout survives.
   claim if has_lockout((old @controller).memory) { has_lockout(@controller.memory) }
 
-  @controller = Controller.power_up(@controller.settings, @controller.saved())
-  @witness = proof_only(Witness { driven: @controller.outputs(), ignitions: @witness.ignitions })
+  // No attempt comes back.
+  claim if (old @controller).memory.latch is :open(earlier)
+      and @controller.memory.latch is :open(now) {
+    now >= earlier
+  }
+
+  // It's what the driver claims to power up with, once it has stored each change.
+  claim @controller == Controller.power_up(settings, (old @controller).saved())
+
+  @controller = Controller.power_up(settings, @controller.saved())
+  @witness = proof_only(Witness { driven: @controller.outputs(), tries: @witness.tries })
 }
 
 spec fn counts_agree(controller: Controller, witness: Witness) -> Bool {
   ticks = controller.ticks
   valves_held = witness.inlet_held and witness.outlet_held
   is_supervised = witness.dark == controller.dark_ticks
+  is_alight = witness.was_still and witness.has_lit and is_supervised
   witness.purged >= 0
     and witness.low >= 0
     and witness.high >= 0
     and witness.lit >= 0
+    and witness.heated >= 0
     and match controller.phase {
       :standby | :rest_check | :post_purge => true
       :fan_check | :air_check | :vent => witness.was_still
@@ -159,17 +203,18 @@ spec fn counts_agree(controller: Controller, witness: Witness) -> Bool {
       :spark => witness.was_still and valves_held and witness.purged >= controller.settings.purge
       :trial =>
         witness.was_still and not witness.has_lit and witness.dark == ticks and is_supervised
-      :settle => witness.was_still and witness.has_lit and witness.lit >= ticks and is_supervised
-      :burning | :steady => witness.was_still and witness.has_lit and is_supervised
+      :settle => is_alight and witness.lit >= ticks and witness.heated >= ticks
+      :burning => is_alight and witness.heated >= 30 + ticks
+      :steady => is_alight and witness.heated >= 630
     }
 }
 
-spec fn attempts_agree(controller: Controller, witness: Witness) -> Bool {
+spec fn attempts_agree(controller: Controller, tries: Tries) -> Bool {
   :open(failed) = controller.memory.latch else return controller.phase.stage == :idle
   match controller.phase.stage {
-    :idle | :proving => witness.ignitions <= failed
-    :igniting => witness.ignitions <= failed + 1
-    :alight => witness.ignitions == 0
+    :idle | :proving => tries.ignitions <= failed
+    :igniting => tries.ignitions <= failed + 1
+    :alight => tries.ignitions == 0
   }
 }
 
