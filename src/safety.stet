@@ -17,27 +17,47 @@ spec data Tries {
   is_spent: Bool = false,  // One of them was the last that its allowance gave, or was beyond it.
 }
 
+// The test of one valve. The other is opened alone, which vents or fills the space between them.
+// Then both are shut, and the space has to stay that way.
+spec data ValveTest {
+  opened: Int = 0,  // Ticks in a row with just the other valve open.
+  held: Int = 0,    // Ticks since then with both shut, and the pressure as it should be.
+  has_passed: Bool = false,
+}
+
 // Each count is of ticks in a row, up to the latest.
 spec data Witness {
   driven: Outputs = Outputs {},
-  was_still: Bool = false,    // Both air sensors were off, just before the fan was switched on.
-  purged: Int = 0,            // Proven airflow, with both valves shut.
-  low: Int = 0,               // No pressure between the shut valves.
-  high: Int = 0,              // Pressure between the shut valves.
-  inlet_held: Bool = false,   // `low` has reached four seconds in this start.
-  outlet_held: Bool = false,  // So has `high`.
-  dark: Int = 0,              // Gas at the burner, and no flame.
-  lit: Int = 0,               // Gas at the burner, and a flame with no spark.
-  has_lit: Bool = false,      // There has been a flame since the gas came on.
-  heated: Int = 0,            // Gas at the burner, and no spark.
-  tries: Tries = Tries {},    // Since the last deliberate press, or three seconds of `lit`.
-  was_up: Bool = false,       // The button has been up since the power came on.
-  held: Int = 0,              // The button down, after it was up.
+  was_still: Bool = false,  // Both air sensors were off, just before the fan was switched on.
+  inlet_test: ValveTest = ValveTest {},
+  outlet_test: ValveTest = ValveTest {},
+  purged: Int = 0,          // Proven airflow with both valves shut, once both have passed.
+  dark: Int = 0,            // Gas at the burner, and no flame.
+  lit: Int = 0,             // Gas at the burner, and a flame with no spark.
+  has_lit: Bool = false,    // There has been a flame since the gas came on.
+  heated: Int = 0,          // Gas at the burner, and no spark.
+  tries: Tries = Tries {},  // Since the last deliberate press, or three seconds of `lit`.
+  was_up: Bool = false,     // The button has been up since the power came on.
+  held: Int = 0,            // The button down, after it was up.
 }
 
 // The code has helpers like these two. The claims don't use them, so a slip in one can't hide.
 spec fn Witness.has_gas(self) -> Bool { @driven.inlet and @driven.outlet }
 spec fn has_lockout(memory: Memory) -> Bool { memory.latch is :locked(_) }
+
+spec fn Witness.has_tested_valves(self) -> Bool {
+  @inlet_test.has_passed and @outlet_test.has_passed
+}
+
+// A valve passes after three seconds of venting or filling, and then four of holding.
+spec fn ValveTest.sensing(self, is_open: Bool, is_other_open: Bool, is_right: Bool) -> ValveTest {
+  if is_other_open and not is_open {
+    return ValveTest { opened: if @held == 0 { @opened + 1 } else { 1 } }
+  }
+
+  if is_open or @opened < 30 or not is_right { return ValveTest { has_passed: @has_passed } }
+  ValveTest { opened: @opened, held: @held + 1, has_passed: @has_passed or @held + 1 >= 40 }
+}
 
 spec fn Witness.sees_deliberate_press(self, inputs: Inputs) -> Bool {
   30 <= @held <= 100 and not inputs.reset_button
@@ -49,8 +69,8 @@ spec fn Witness.sensing(self, inputs: Inputs) -> Witness {
   has_flame = inputs.rod.signal() == :flame
   has_air = @was_still and @driven.fan and inputs.fan_at_speed and inputs.air_switch
   is_same_start = @driven.fan and not has_gas
-  low = if is_shut and not inputs.gas_switch { @low + 1 } else { 0 }
-  high = if is_shut and inputs.gas_switch { @high + 1 } else { 0 }
+  inlet_test = @inlet_test.sensing(@driven.inlet, @driven.outlet, not inputs.gas_switch)
+  outlet_test = @outlet_test.sensing(@driven.outlet, @driven.inlet, inputs.gas_switch)
   lit = if has_gas and has_flame and not @driven.igniter { @lit + 1 } else { 0 }
   Witness {
     driven: @driven,
@@ -59,11 +79,9 @@ spec fn Witness.sensing(self, inputs: Inputs) -> Witness {
     } else {
       not (inputs.fan_at_speed or inputs.air_switch)
     },
-    purged: if has_air and is_shut { @purged + 1 } else { 0 },
-    low,
-    high,
-    inlet_held: is_same_start and (@inlet_held or low >= 40),
-    outlet_held: is_same_start and (@outlet_held or high >= 40),
+    inlet_test: if is_same_start { inlet_test } else { ValveTest {} },
+    outlet_test: if is_same_start { outlet_test } else { ValveTest {} },
+    purged: if has_air and is_shut and @has_tested_valves() { @purged + 1 } else { 0 },
     dark: if has_gas and not has_flame { @dark + 1 } else { 0 },
     lit,
     has_lit: has_gas and (@has_lit or has_flame),
@@ -127,9 +145,9 @@ pub fn Watched.tick(edit self, inputs: Inputs) {
     @witness.driven.fan and seen.was_still and inputs.fan_at_speed and inputs.air_switch
   }
 
-  // **Valves.** Gas reaches the burner only once each valve has held, and never onto a false flame.
+  // **Valves.** Gas reaches the burner only once both have passed, and never onto a false flame.
   claim if @witness.has_gas() and not seen.has_gas() {
-    seen.inlet_held and seen.outlet_held and inputs.rod.signal() != :flame
+    seen.has_tested_valves() and inputs.rod.signal() != :flame
   }
 
   // **Flame.** Both valves shut within the set ticks of losing a flame, or within three seconds if
@@ -185,20 +203,27 @@ pub fn Watched.cut_power(edit self, settings: Settings) {
 
 spec fn counts_agree(controller: Controller, witness: Witness) -> Bool {
   ticks = controller.ticks
-  valves_held = witness.inlet_held and witness.outlet_held
+  (inlet, outlet) = (witness.inlet_test, witness.outlet_test)
+  valves_held = witness.has_tested_valves()
   is_supervised = witness.dark == controller.dark_ticks
   is_alight = witness.was_still and witness.has_lit and is_supervised
   witness.purged >= 0
-    and witness.low >= 0
-    and witness.high >= 0
+    and inlet.opened >= 0
+    and inlet.held >= 0
+    and outlet.opened >= 0
+    and outlet.held >= 0
     and witness.lit >= 0
     and witness.heated >= 0
     and match controller.phase {
       :standby | :rest_check | :post_purge => true
-      :fan_check | :air_check | :vent => witness.was_still
-      :inlet_test => witness.was_still and witness.low >= ticks
-      :fill => witness.was_still and witness.inlet_held
-      :outlet_test => witness.was_still and witness.inlet_held and witness.high >= ticks
+      :fan_check | :air_check => witness.was_still
+      :vent => witness.was_still and (ticks == 0 or (inlet.opened >= ticks and inlet.held == 0))
+      :inlet_test => witness.was_still and inlet.opened >= 30 and inlet.held >= ticks
+      :fill => witness.was_still
+        and inlet.has_passed
+        and (ticks == 0 or (outlet.opened >= ticks and outlet.held == 0))
+      :outlet_test =>
+        witness.was_still and inlet.has_passed and outlet.opened >= 30 and outlet.held >= ticks
       :purge => witness.was_still and valves_held and witness.purged >= ticks
       :spark => witness.was_still and valves_held and witness.purged >= controller.settings.purge
       :trial =>
