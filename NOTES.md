@@ -18,7 +18,7 @@
 - A flame is at least 1 µA more forward than back, and at least twice as much. Otherwise 2 µA of reverse current is leakage, which stops a start.
 - Any failed start uses an attempt, even before ignition, and so does losing the flame, the air or the gas pressure during a burn.
 - An ignition that's cut short uses an attempt, whether the power failed or the demand ended.
-- A valve that may be passing gas, or a flame with the gas off, locks out at once.
+- A valve that may be passing gas, or a flame with the gas off, locks out at once, whatever else fails on that tick. The pressure between the valves is watched from the end of venting until the gas comes on, so through the purge too. A leak that begins at another time is left for the next start.
 - The attempts come back after a minute of flame, when the demand ends with a proven flame, or at a reset.
 - A burn is restarted after a day, so that the sensors are proved again.
 - A flame circuit that's stuck on a tick when both valves are open locks out at once, and leaves only the fan running. That comes before any other failure on the tick, and before the demand ending. The start is recorded once, with its readings from before that tick. The note isn't urgent, and only the control board explains it.

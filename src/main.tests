@@ -408,3 +408,17 @@ test "a flame that the rod can't see, and that stays alight, gets the whole tria
     )
   })
 }
+
+test "a valve that starts to leak during the purge locks out before the spark" with scenarios {
+  with_tool(() => {
+    expect_log(
+      play("demand on\nwait 30s\nfault outlet_leak\nwait 10s\n"),
+      1,
+      "both valves hold: purging",
+      """
+        0:00:30.0  > fault outlet_leak
+        0:00:32.8  LOCKED OUT: pressure fell between the shut valves
+        """,
+    )
+  })
+}

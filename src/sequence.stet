@@ -65,10 +65,12 @@ pub data Situation {
   last_glow: Ticks? = none,  // The last tick of the trial on which the photocell saw a flame.
 }
 
-// The checks that run on every tick come first, and then the phase's own.
+// The checks that run on every tick come first, and then the phase's own. The dangerous failures
+// come before the rest, so that a lesser one on the same tick can't put off a lockout.
 pub fn Situation.verdict(self, settings: Settings) -> Verdict {
   if @inputs.fails_self_check and @phase.outputs().feeds_burner() { return :abort(:circuit_stuck) }
   if @has_false_flame() { return :abort(:false_flame) }
+  if @valve_failure() is some(failure) { return :abort(failure) }
   if @airflow_failure() is some(failure) { return :abort(failure) }
 
   match @phase {
@@ -76,10 +78,10 @@ pub fn Situation.verdict(self, settings: Settings) -> Verdict {
     :rest_check => if @ticks < rest_ticks { :stay } else { @check_rest() }
     :fan_check => @wait_for(@inputs.fan_at_speed, :air_check, :no_fan)
     :air_check => @wait_for(@inputs.air_switch, :vent, :no_air)
-    :vent => @end_with(not @inputs.gas_switch, :inlet_test, :wont_vent)
-    :inlet_test => @hold(not @inputs.gas_switch, valve_hold_ticks, :fill, :inlet_leak)
+    :vent => if @ticks < valve_open_ticks { :stay } else { :go(:inlet_test) }
+    :inlet_test => if @ticks < valve_hold_ticks { :stay } else { :go(:fill) }
     :fill => @end_with(@inputs.gas_switch, :outlet_test, :no_gas)
-    :outlet_test => @hold(@inputs.gas_switch, valve_hold_ticks, :purge, :outlet_leak)
+    :outlet_test => if @ticks < valve_hold_ticks { :stay } else { :go(:purge) }
     :purge => @hold(@signal != :leakage, settings.purge, :spark, :leakage)
     :spark => @hold(@signal != :leakage, spark_ticks, :trial, :leakage)
     :trial if @signal == :flame => :go(:settle)
@@ -102,6 +104,16 @@ fn Situation.has_false_flame(self) -> Bool {
 // A dirty or damp rod can miss a flame that lights, and so would miss its going out.
 fn Situation.has_lost_unseen_flame(self, settings: Settings) -> Bool {
   @last_glow is some(glow) and @ticks - glow >= settings.flame_loss
+}
+
+// The vented space has to stay empty, and the filled one has to stay full until the gas comes on.
+fn Situation.valve_failure(self) -> Failure? {
+  match @phase {
+    :vent if @ticks >= valve_open_ticks and @inputs.gas_switch => :wont_vent
+    :inlet_test if @inputs.gas_switch => :inlet_leak
+    :outlet_test | :purge | :spark if not @inputs.gas_switch => :outlet_leak
+    else => none
+  }
 }
 
 // Once the airflow has been proven, it has to last until the burner is shut down.

@@ -40,6 +40,22 @@ test "the gas switch has to move both ways, and each valve has to hold" {
   expect verdict_of(:outlet_test, 40, pressed) == :go(:purge)
 }
 
+test "the filled space has to hold its pressure until the gas comes on" {
+  (phase, ticks) = each((Phase.purge, 1), (Phase.purge, 150), (Phase.spark, 1), (Phase.spark, 5))
+  expect verdict_of(phase, u32(ticks), blowing) == :abort(:outlet_leak)
+}
+
+test "a possible leak comes before another failure on the same tick" {
+  (phase, gas_switch, failure) = each(
+    (Phase.vent, true, Failure.wont_vent),
+    (Phase.inlet_test, true, Failure.inlet_leak),
+    (Phase.outlet_test, false, Failure.outlet_leak),
+    (Phase.purge, false, Failure.outlet_leak),
+  )
+  inputs = Inputs { gas_switch, fan_at_speed: each(true, false) }
+  expect verdict_of(phase, 30, inputs, each(Signal.dark, Signal.leakage)) == :abort(failure)
+}
+
 test "losing the air on the purge's last tick stops the start" {
   expect verdict_of(:purge, 149, pressed) == :stay
   expect verdict_of(:purge, 150, pressed) == :go(:spark)
