@@ -1,11 +1,11 @@
 // The safety rules, proved for any readings in any order, with power cuts between any two ticks,
 // and any options after each.
 //
-// A witness stands at the wires and keeps its own counts. It knows nothing of the controller's
-// phases or timers, and the rules are claims about what it sees. The program doesn't run this
-// code, but its driver claims to run the same ticks.
+// A witness stands at the wires and keeps its own counts. It's told when a start is shut down, but
+// knows nothing of the controller's phases or timers, and the rules are claims about what it sees.
+// The program doesn't run this code, but its driver claims to run the same ticks.
 import ./board { Inputs, Outputs }
-import ./controller { Controller }
+import ./controller { Controller, Event }
 import ./memory { Memory }
 import ./sequence { Settings }
 
@@ -29,6 +29,7 @@ spec data ValveTest {
 spec data Witness {
   driven: Outputs = Outputs {},
   was_still: Bool = false,  // Both air sensors were off, just before the fan was switched on.
+  since_shutdown: Int = 0,  // Or since the power came on.
   inlet_test: ValveTest = ValveTest {},
   outlet_test: ValveTest = ValveTest {},
   purged: Int = 0,          // Proven airflow with both valves shut, once both have passed.
@@ -59,6 +60,17 @@ spec fn ValveTest.sensing(self, is_open: Bool, is_other_open: Bool, is_right: Bo
   ValveTest { opened: @opened, held: @held + 1, has_passed: @has_passed or @held + 1 >= 40 }
 }
 
+// Pressure stays after venting, rises between the vented valves, or falls between the filled ones
+// at any time before the burner's gas.
+spec fn Witness.sees_leak(self, inputs: Inputs) -> Bool {
+  if not @driven.fan or @driven.inlet { return false }
+  if @driven.outlet {
+    return inputs.gas_switch and @inlet_test.held == 0 and @inlet_test.opened == 29
+  }
+
+  if inputs.gas_switch { @inlet_test.opened >= 30 } else { @outlet_test.opened >= 30 }
+}
+
 spec fn Witness.sees_deliberate_press(self, inputs: Inputs) -> Bool {
   30 <= @held <= 100 and not inputs.reset_button
 }
@@ -79,6 +91,7 @@ spec fn Witness.sensing(self, inputs: Inputs) -> Witness {
     } else {
       not (inputs.fan_at_speed or inputs.air_switch)
     },
+    since_shutdown: @since_shutdown + 1,
     inlet_test: if is_same_start { inlet_test } else { ValveTest {} },
     outlet_test: if is_same_start { outlet_test } else { ValveTest {} },
     purged: if has_air and is_shut and @has_tested_valves() { @purged + 1 } else { 0 },
@@ -95,6 +108,11 @@ spec fn Witness.sensing(self, inputs: Inputs) -> Witness {
 spec fn Witness.driving(self, outputs: Outputs, allowed: Int) -> Witness {
   begins = outputs.igniter and not @driven.igniter
   Witness { ..self, driven: outputs, tries: if begins { @tries.one_more(allowed) } else { @tries } }
+}
+
+spec fn Witness.hearing(self, event: Event?) -> Witness {
+  if event is not some(:failed(_) | :entered(:post_purge)) { return self }
+  Witness { ..self, since_shutdown: 0, inlet_test: ValveTest {}, outlet_test: ValveTest {} }
 }
 
 spec fn Tries.one_more(self, allowed: Int) -> Tries {
@@ -124,6 +142,7 @@ pub type Watched { controller: Controller, witness: ProofOnly<Witness> }
     @witness.tries.ignitions < @witness.tries.most_allowed
   }
   claim counts_agree(@controller, @witness)
+  claim valve_tests_agree(@controller, @witness.inlet_test, @witness.outlet_test)
   claim attempts_agree(@controller, @witness.tries)
   claim button_agrees(@controller, @witness)
 
@@ -156,6 +175,19 @@ pub fn Watched.tick(edit self, inputs: Inputs) {
     not (@witness.driven.inlet or @witness.driven.outlet or @witness.driven.igniter)
   }
 
+  // **Leaks.** A valve that may be passing gas locks out on that tick, whatever else is wrong.
+  claim if (old @witness).sees_leak(inputs) { has_lockout(@controller.memory) }
+
+  // **False flames.** So does a flame with the gas off, once it has had two seconds to die down. If
+  // a reset ends that lockout, the next tick brings it back.
+  claim if inputs.rod.signal() == :flame and not seen.has_gas() and seen.since_shutdown > 20 {
+    has_lockout(@controller.memory)
+      or (has_lockout((old @controller).memory)
+        and (old @witness).sees_deliberate_press(inputs)
+        and @witness.since_shutdown > 20
+        and @witness.driven == seen.driven)
+  }
+
   // **Attempts.** No ignition follows the last allowed one, even in a run that allows more.
   claim if seen.tries.is_spent and not seen.driven.igniter { not @witness.driven.igniter }
 
@@ -178,8 +210,10 @@ pub fn Watched.tick(edit self, inputs: Inputs) {
   // It's the same tick that the driver claims to run.
   claim @controller == (old @controller).after_tick(inputs).0
 
-  _ = @controller.tick(inputs)
-  @witness = proof_only(@witness.sensing(inputs).driving(@controller.outputs(), settings.attempts))
+  event = @controller.tick(inputs)
+  @witness = proof_only(
+    @witness.sensing(inputs).hearing(event).driving(@controller.outputs(), settings.attempts)
+  )
 }
 
 // Only the saved memory is left, and the next run may have other options. The witness starts again
@@ -203,35 +237,34 @@ pub fn Watched.cut_power(edit self, settings: Settings) {
 
 spec fn counts_agree(controller: Controller, witness: Witness) -> Bool {
   ticks = controller.ticks
-  (inlet, outlet) = (witness.inlet_test, witness.outlet_test)
-  valves_held = witness.has_tested_valves()
-  is_supervised = witness.dark == controller.dark_ticks
-  is_alight = witness.was_still and witness.has_lit and is_supervised
-  witness.purged >= 0
-    and inlet.opened >= 0
-    and inlet.held >= 0
-    and outlet.opened >= 0
-    and outlet.held >= 0
-    and witness.lit >= 0
-    and witness.heated >= 0
-    and match controller.phase {
-      :standby | :rest_check | :post_purge => true
-      :fan_check | :air_check => witness.was_still
-      :vent => witness.was_still and (ticks == 0 or (inlet.opened >= ticks and inlet.held == 0))
-      :inlet_test => witness.was_still and inlet.opened >= 30 and inlet.held >= ticks
-      :fill => witness.was_still
-        and inlet.has_passed
-        and (ticks == 0 or (outlet.opened >= ticks and outlet.held == 0))
-      :outlet_test =>
-        witness.was_still and inlet.has_passed and outlet.opened >= 30 and outlet.held >= ticks
-      :purge => witness.was_still and valves_held and witness.purged >= ticks
-      :spark => witness.was_still and valves_held and witness.purged >= controller.settings.purge
-      :trial =>
-        witness.was_still and not witness.has_lit and witness.dark == ticks and is_supervised
-      :settle => is_alight and witness.lit >= ticks and witness.heated >= ticks
-      :burning => is_alight and witness.heated >= 30 + ticks
-      :steady => is_alight and witness.heated >= 630
-    }
+  is_supervised = witness.was_still and witness.dark == controller.dark_ticks
+  is_alight = is_supervised and witness.has_lit
+  witness.purged >= 0 and witness.lit >= 0 and witness.heated >= 0 and match controller.phase {
+    :standby | :rest_check => true
+    :fan_check | :air_check | :vent | :inlet_test | :fill | :outlet_test => witness.was_still
+    :purge => witness.was_still and witness.purged >= ticks
+    :spark => witness.was_still and witness.purged >= controller.settings.purge
+    :trial => is_supervised and not witness.has_lit and witness.dark == ticks
+    :settle => is_alight and witness.lit >= ticks and witness.heated >= ticks
+    :burning => is_alight and witness.heated >= 30 + ticks
+    :steady => is_alight and witness.heated >= 630
+    :post_purge => ticks > 20 or witness.since_shutdown == ticks
+  }
+}
+
+spec fn valve_tests_agree(controller: Controller, inlet: ValveTest, outlet: ValveTest) -> Bool {
+  ticks = controller.ticks
+  match controller.phase {
+    :standby | :rest_check | :fan_check | :air_check | :post_purge => inlet == ValveTest {}
+      and outlet == ValveTest {}
+    :vent => ticks < 30 and inlet == ValveTest { opened: ticks } and outlet == ValveTest {}
+    :inlet_test => inlet.opened == 30 and inlet.held == ticks and outlet == ValveTest {}
+    :fill => ticks < 30 and inlet.has_passed and outlet == ValveTest { opened: ticks }
+    :outlet_test =>
+      inlet == ValveTest { has_passed: true } and outlet.opened == 30 and outlet.held == ticks
+    :purge | :spark => inlet == ValveTest { has_passed: true } and outlet.has_passed
+    :trial | :settle | :burning | :steady => true
+  }
 }
 
 spec fn attempts_agree(controller: Controller, tries: Tries) -> Bool {
