@@ -1,7 +1,7 @@
-// The flame rule, proved of the simulated burner itself and not of what its sensors say.
+// The flame and damp rules, proved of the simulated burner itself and not of what its sensors say.
 //
 // Each tick is given a boiler in any state at all, so this covers any faults at any times. The
-// program never runs this code.
+// program doesn't run this code, but its driver claims to run the same ticks.
 import ./board { Outputs }
 import ./controller { Controller, Event }
 import ./memory { Memory }
@@ -38,6 +38,14 @@ pub fn Burner.tick(edit self, plant: Plant) -> Event? {
   claim if @burn.unlit >= (if @burn.has_lit { (old @controller).settings.flame_loss } else { 30 }) {
     not @controller.outputs().inlet and not @controller.outputs().outlet
   }
+
+  // Damp is never taken for a flame. The spark only gives way to a burner that's really alight, and
+  // a false flame is a real one or a stuck circuit.
+  claim if (old @controller).outputs().igniter and not @controller.outputs().igniter {
+    plant.is_alight() or not has_gas(@controller.outputs())
+  }
+
+  claim if result == :failed(:false_flame) { plant.is_alight() or plant.has(:flame_circuit_stuck) }
 
   // A circuit that's stuck with the gas on leaves only the fan running, and locks out.
   claim if plant.has(:flame_circuit_stuck) and has_gas((old @controller).outputs()) {

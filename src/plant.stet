@@ -6,6 +6,8 @@ import ./flame { Rod }
 
 pub type Percent = Int where 0 <= it <= 100
 type Level = Int where 0 <= it <= 1000
+type SparkTicks = u8 where it <= 44  // The longest that a worn igniter takes.
+type FlameTicks = u8 where it <= linger_ticks
 
 // A fault that has degrees is total at 100%. Any other is either there or not.
 pub table Fault | has_degrees: Bool = false {
@@ -38,20 +40,32 @@ pub type Plant {
   faults: [Percent; fault_count] = [0; fault_count],
   fan_speed: Level = 0,
   air_pressure: Level = 0,
-  gas_pressure: Level = 0,  // Between the valves.
-  spark_ticks: u8 = 0,      // How long the igniter has been sparking into gas.
-  flame_ticks: u8 = 0,      // How long the flame would last without more gas.
+  gas_pressure: Level = 0,      // Between the valves.
+  spark_ticks: SparkTicks = 0,  // How long the igniter has been sparking into gas.
+  flame_ticks: FlameTicks = 0,  // How long the flame would last without more gas.
 }
 
-pub fn Plant.new() -> Plant { Plant {} }
+pub fn Plant.new() -> Plant {
+  claim every fault: Fault { not result.has(fault) }
 
-pub fn Plant.set_fault(edit self, fault: Fault, degree: Percent) { @faults[Int(fault)] = degree }
+  Plant {}
+}
+
+pub fn Plant.set_fault(edit self, fault: Fault, degree: Percent) {
+  // The proofs ask `has` what's broken, so it has to say just what the script did.
+  claim @has(fault) == (degree > 0)
+  claim every other: Fault { other == fault or @has(other) == (old self).has(other) }
+
+  @faults[Int(fault)] = degree
+}
 
 pub fn Plant.has(self, fault: Fault) -> Bool { @degree(fault) > 0 }
 
 pub fn Plant.is_alight(self) -> Bool { @flame_ticks > 0 }
 
 pub fn Plant.inputs(self) -> Inputs {
+  claim never panics
+
   Inputs {
     demand: @demand,
     reset_button: @reset_button,
@@ -66,6 +80,9 @@ pub fn Plant.inputs(self) -> Inputs {
 
 // Lets one tick pass.
 pub fn Plant.advance(edit self) {
+  // No mix of faults takes a speed or a pressure out of range.
+  claim never panics
+
   @move_air()
   @burn(@move_gas())
 }
