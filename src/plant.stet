@@ -39,7 +39,7 @@ pub type Plant {
   pub outputs: Outputs = Outputs {},
   faults: [Percent; fault_count] = [0; fault_count],
   fan_speed: Level = 0,
-  air_pressure: Level = 0,
+  pub readonly air_pressure: Level = 0,
   gas_pressure: Level = 0,      // Between the valves.
   spark_ticks: SparkTicks = 0,  // How long the igniter has been sparking into gas.
   flame_ticks: FlameTicks = 0,  // How long the flame would last without more gas.
