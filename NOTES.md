@@ -3,6 +3,7 @@
 ## Open questions
 - **May a run without a stuck circuit change, where rule 2 needs it to?** Such runs were meant to keep their logs and timings, but in one case the two clash, and rule 2 was kept. A dirty or damp rod can miss a flame that lights during the trial. If that flame goes out, a photocell ends the trial within the set ticks, where it would have run its three seconds. The failure is still named by what the rod shows. The photocell does nothing else, and no fault breaks it.
 - **Should the air switch check itself, as the flame circuit does?** It's only proved at rest. If it sticks closed after the fan starts, and the flue is then blocked, that start purges and burns without enough air, for up to a day: `demand on`, `wait 20s`, `fault air_switch_stuck_closed`, `fault flue_blocked`, `wait 1m`. A fan that stops behind a stuck fan sensor is hidden in the same way. No sensor shows it, so "proven" in rule 1 is taken to mean proven by the sensors.
+- **Should there be a second pressure switch between the valves?** The one switch closes at half of full pressure, and a leak that stays on the right side of that passes its test. Both valves can leak unseen if the supply is 17% to 20% low, and the boiler then heats as if it were sound: `fault inlet_leak`, `fault outlet_leak`, `fault gas_low 18%`, `demand on`, `wait 1m`. An inlet that leaks alone is missed at 42% to 49%, where the boiler locks out for low pressure and the note isn't urgent. A switch that showed the vented space to be nearly empty would catch both.
 
 ## Rules that must always hold
 1. Ignition never begins without a full purge with proven airflow.

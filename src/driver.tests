@@ -67,6 +67,23 @@ test "each fault ends in a stored lockout that names its symptom" {
   expect Eeprom.memory.latch == :locked(failure)
 }
 
+// src/leaks.stet proves what a full supply shows. These are the supplies that its claim leaves out.
+test "only a few low supplies hide a leaking inlet valve" {
+  (outlet_leak, hidden) = each((0, (42, 49)), (100, (17, 20)))
+  for degree in 1..=100 {
+    Eeprom.memory = Memory.new()
+    var plant = calling_for_heat()
+    plant.set_fault(:inlet_leak, 100)
+    plant.set_fault(:outlet_leak, outlet_leak)
+    plant.set_fault(:gas_low, degree)
+    run_for(edit plant, 445)
+
+    // A start that gets as far as its spark is stored as cut short.
+    has_sparked = Eeprom.memory.starts.get(0)?.failure == :cut_short
+    expect has_sparked == (hidden.0 <= degree <= hidden.1)
+  }
+}
+
 test "however often the power is cut, a dead igniter sparks three times" {
   period = each(470, 485, 495, 520, 700, 2000)
   var plant = calling_for_heat(), sparks = 0

@@ -40,9 +40,9 @@ pub type Plant {
   faults: [Percent; fault_count] = [0; fault_count],
   fan_speed: Level = 0,
   pub readonly air_pressure: Level = 0,
-  gas_pressure: Level = 0,      // Between the valves.
-  spark_ticks: SparkTicks = 0,  // How long the igniter has been sparking into gas.
-  flame_ticks: FlameTicks = 0,  // How long the flame would last without more gas.
+  pub readonly gas_pressure: Level = 0,  // Between the valves.
+  spark_ticks: SparkTicks = 0,           // How long the igniter has been sparking into gas.
+  flame_ticks: FlameTicks = 0,           // How long the flame would last without more gas.
 }
 
 pub fn Plant.new() -> Plant {
