@@ -38,11 +38,11 @@ pub type Plant {
   pub reset_button: Bool = false,
   pub outputs: Outputs = Outputs {},
   faults: [Percent; fault_count] = [0; fault_count],
-  fan_speed: Level = 0,
+  pub readonly fan_speed: Level = 0,
   pub readonly air_pressure: Level = 0,
-  pub readonly gas_pressure: Level = 0,  // Between the valves.
-  spark_ticks: SparkTicks = 0,           // How long the igniter has been sparking into gas.
-  flame_ticks: FlameTicks = 0,           // How long the flame would last without more gas.
+  pub readonly gas_pressure: Level = 0,      // Between the valves.
+  pub readonly spark_ticks: SparkTicks = 0,  // How long the igniter has been sparking into gas.
+  pub readonly flame_ticks: FlameTicks = 0,  // How long the flame would last without more gas.
 }
 
 pub fn Plant.new() -> Plant {
