@@ -124,6 +124,19 @@ test "a memory that can't be stored switches everything off, and never sparks" {
   expect failures > 0
 }
 
+test "a memory that doesn't answer counts as one that wasn't stored" {
+  var plant = calling_for_heat()
+  with Board = edit plant {
+    var controller = power_up(Settings {})
+    for _ in 1..445 { _ = tick(edit controller) }
+    Eeprom.store.answer_next(each(:timed_out, :canceled, :malformed))
+    expect tick(edit controller) fails NotStored { reason: "it didn't answer" }
+    expect controller.memory.latch == :open(1)
+  }
+
+  expect plant.outputs == Outputs {}
+}
+
 test "a day's burn stops to prove the sensors, and catches one that has stuck meanwhile" {
   (fault, failure) = each(
     (Fault.fan_sensor_stuck, Failure.fan_wont_stop),

@@ -23,6 +23,14 @@ claim never uses Board except [driver.power_up, driver.tick]
 claim never uses Eeprom.store except [driver.tick]
 claim never uses driver.tick except [bench.run_tick]
 
+claim never uses files except [
+  files.read,
+  io.make_folders,
+  storage.read,
+  Storage.open,
+  Storage.store,
+]
+
 // Lights and supervises a simulated boiler. FOLDER holds one boiler's memory.
 type Command =
   | run(folder: cli.File, script: cli.FileOrDash, Settings)  // run a boiler through a script

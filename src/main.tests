@@ -133,6 +133,14 @@ test "a damaged memory is a lockout, and is left as it was" with scenarios {
   })
 }
 
+test "a memory that can't be read isn't taken for a new boiler" with scenarios {
+  with_tool(() => {
+    write_file("flat/memory/stray", "")
+    outcome = run_command(each("run flat heat", "notes flat", "reset flat"))
+    expect outcome.exit_code == 2 and outcome.stdout == ""
+  })
+}
+
 test "a mistake in the script or the options runs nothing" with scenarios {
   with_tool(() => {
     expect play("{dead_igniter}wait a bit").stderr.starts_with("boiler: line 4: expected wait")

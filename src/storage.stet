@@ -8,6 +8,8 @@ import ./memory { Memory }
 const checksum_size = 4
 
 fn encode(memory: Memory) -> List<u8> {
+  claim decode(result) == memory
+
   var contents = bytes.encode(memory)
   contents.put_le32(crc.crc32(0, contents))
   contents
@@ -15,6 +17,11 @@ fn encode(memory: Memory) -> List<u8> {
 
 // Damage could hide a lockout, so a memory that can't be trusted is one.
 fn decode(contents: [u8]) -> Memory {
+  claim if result.latch is :open(_) {
+    contents.size >= 4
+      and contents.le32(contents.size - 4) == crc.crc32(0, contents[..contents.size - 4])
+  }
+
   size = Size.of(contents.size - checksum_size) else return Memory.damaged()
   if contents.le32(size) != crc.crc32(0, contents[..size]) { return Memory.damaged() }
   bytes.try_decode<Memory>(contents[..size]) else Memory.damaged()
@@ -22,6 +29,12 @@ fn decode(contents: [u8]) -> Memory {
 
 // A folder that has no file yet is a new boiler.
 fn read_file(folder: Path) -> Memory {
+  // A file that's there but can't be read is never taken for a new boiler.
+  claim if succeeds {
+    (last io.read(_, _) returned contents and result == decode(contents))
+      or (io.read failed io.Error { reason: :missing, .. } and result.latch == :open(0))
+  }
+
   contents = io.read("{folder}/memory") catch io.Error { reason: :missing, .. } {
     return Memory.new()
   }
@@ -39,6 +52,12 @@ pub fn read(folder: Path) -> Memory {
 pub type Storage { folder: Path, _lock: io.Lock, pub readonly memory: Memory }
 
 pub fn Storage.open(folder: Path) -> Storage {
+  // The memory is read under the lock, so no other command can change it meanwhile.
+  claim before read_file(_) { io.lock returned _ }
+  claim if succeeds {
+    last read_file(folder) returned memory and result.memory == memory
+  }
+
   lock = io.lock("{folder}/")
 
   // An earlier command may have been stopped between renaming the file and syncing the folder.
@@ -47,9 +66,18 @@ pub fn Storage.open(folder: Path) -> Storage {
 }
 
 pub Storage is Eeprom {
-  fn load(self) -> Memory { @memory }
+  fn load(self) -> Memory {
+    claim result == @memory
+
+    @memory
+  }
 
   fn store(edit self, memory: Memory) -> Eeprom.store {
+    // It's done only if the memory is already there, or has been saved in a form that reads back.
+    claim @memory == if result == :done { memory } else { old @memory }
+    claim if result == :done and memory != old @memory { io.save returned _ }
+    claim before io.save(_, contents, durable) { decode(contents) == memory and durable }
+
     if memory == @memory { return :done }
     io.save("{@folder}/memory", encode(memory)) catch e { return :failed("{e}") }
     @memory = memory

@@ -27,6 +27,12 @@ test "a flipped bit or a lost tail reads as damage, which is a lockout" {
   expect Memory.damaged().is_locked()
 }
 
+test "contents that aren't a memory are damage, even with the right checksum" {
+  var contents = copy each("", "rubbish").bytes
+  contents.put_le32(crc.crc32(0, contents))
+  expect decode(contents) == Memory.damaged()
+}
+
 test "a stored lockout outlasts a power cut" with Fs, Disk, FileInfo, FileControl = FakeDisk.new() {
   io.make_folders("flat")
   expect read("flat") == Memory.new()
