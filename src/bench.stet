@@ -15,9 +15,10 @@ type Bench {
   now: Size = 0,
 }
 
-// The boiler has the controller's outputs, or none while the power is off.
+// The controller has the run's options, and the boiler has its outputs, or none without power.
 spec fn Bench.is_wired(self) -> Bool {
-  @plant.outputs == if @controller is some(controller) { controller.outputs() } else { Outputs {} }
+  controller = @controller else return @plant.outputs == Outputs {}
+  controller.settings == @settings and @plant.outputs == controller.outputs()
 }
 
 // The power comes on at the start and is cut at the end. `note` gets each line and its time.

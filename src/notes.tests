@@ -55,3 +55,35 @@ test "failed attempts are reported before there's a lockout" {
   memory.record_failure(sound, :flame_lost, 3)
   expect write(memory).starts_with("Not locked out, but 1 attempt has failed.\n")
 }
+
+fn note_after(start: Start) -> Text {
+  var memory = Memory.new()
+  memory.record_success(start)
+  write(memory)
+}
+
+test "readings that are just on their limits are sound" {
+  note = note_after(Start {
+    fan_ticks: 25,
+    air_ticks: 15,
+    gas_ticks: 5,
+    light_ticks: 10,
+    flame: 25,
+    leakage: 5,
+  })
+
+  expect not note.contains("Worth a look") and note.count("!") == 1
+}
+
+test "a reading that's just past its limit names its part" {
+  (start, part, reason) = each(
+    (Start { fan_ticks: 26 }, "fan", "the fan took 2.6 s, where at most 2.5 s"),
+    (Start { air_ticks: 16 }, "flue", "the airflow took 1.6 s, where at most 1.5 s"),
+    (Start { gas_ticks: 6 }, "gas supply", "the gas pressure took 0.6 s, where at most 0.5 s"),
+    (Start { light_ticks: 11 }, "igniter", "lighting took 1.1 s, where at most 1.0 s"),
+    (Start { flame: 24 }, "flame rod\n", "the flame current was 2.4 µA, where at least 2.5 µA"),
+    (Start { leakage: 6 }, "flame rod seal", "the rod leaked 0.6 µA, where at most 0.5 µA"),
+  )
+  note = note_after(start)
+  expect note.contains("Worth a look:\n1. {part}") and note.contains("   - {reason} is sound\n")
+}

@@ -63,6 +63,15 @@ test "losing the air on the purge's last tick stops the start" {
   expect verdict_of(:purge, 150, Inputs { ..pressed, fan_at_speed: false }) == :abort(:no_fan)
 }
 
+test "damp that comes after the rest check still stops the start before the gas" {
+  phase = each(Phase.purge, Phase.spark)
+  expect verdict_of(phase, 1, pressed, :leakage) == :abort(:leakage)
+}
+
+test "losing the gas pressure stops a flame that hasn't settled yet" {
+  expect verdict_of(:settle, 9, blowing, :flame) == :abort(:gas_lost)
+}
+
 test "a trial that doesn't light says what the rod showed" {
   expect verdict_of(:trial, 29, pressed) == :stay
   expect verdict_of(:trial, 30, pressed, :flame) == :go(:settle)

@@ -1,0 +1,23 @@
+import ./driver { Eeprom }
+import ./memory { Memory }
+
+type Forgetful {}
+
+Forgetful is Eeprom {
+  fn load(self) -> Memory { Memory.new() }
+  fn store(self, _memory: Memory) -> Eeprom.store { :done }
+}
+
+test "a power cut shuts the valves, and the boiler runs down while the power is off" {
+  var bench = Bench { settings: Settings {} }
+  bench.plant.demand = true
+  with Eeprom = Forgetful {} {
+    bench.power_on((_, _) => {})
+    bench.wait(600, (_, _) => {})
+    expect bench.plant.is_alight() and bench.plant.inputs().fan_at_speed
+    bench.power_off()
+    bench.wait(3, (_, _) => {})
+  }
+
+  expect not bench.plant.is_alight() and not bench.plant.inputs().fan_at_speed
+}
