@@ -2,7 +2,7 @@
 
 Lights and supervises a simulated boiler, and turns its failed starts into a note for a repairs desk. The boiler, its timings and its faults are invented. Don't use this on a real one.
 
-Each start checks that the sensors are at rest, sees the fan sensor and the air switch change, tests the two gas valves one at a time with the pressure switch between them, purges, and then lights. The flame rod is read on every tick, which is a tenth of a second, and its circuit checks itself as often. A photocell watches for a flame that the rod misses while the burner is being lit. The last eight starts are kept with their timings, which show a part that's wearing out.
+Each start checks that the sensors are at rest, sees the fan sensor and the air switch change, tests the two gas valves one at a time with the pressure switch between them, purges while that pressure holds, and then lights. The flame rod is read on every tick, which is a tenth of a second, and its circuit checks itself as often. A photocell watches for a flame that the rod misses while the burner is being lit. The last eight starts are kept with their timings, which show a part that's wearing out.
 
 ## Running it
 Build it with `stet build`, which writes tmp/main.
@@ -53,26 +53,54 @@ A script has one step on each line, and `#` begins a comment. Name it as `-` to 
 The exit code is 0, or 1 if the boiler is left locked out. It's 2 for a wrong option or script, or a file that can't be read, and 3 if the memory couldn't be stored, which shuts the boiler down.
 
 ## What's proved
-These hold for any sensor readings, under any one choice of the options, with power cuts between any two ticks (src/safety.stet):
-- Neither the spark nor the burner's gas begins without a full, unbroken purge. Its airflow was shown by two sensors that were both off before the fan started.
-- Gas reaches the burner only after the space between the shut valves has stayed empty for four seconds, and has held its pressure for four, in that start.
+### For any sensor readings
+These hold with power cuts between any two ticks, and any options in each run (src/safety.stet). They stop at what the sensors say.
+- Gas reaches the burner only once both valves have passed in that start. The space between them is vented for three seconds through the outlet alone and stays empty for four, and it's filled for three through the inlet alone and holds for four.
+- Neither the spark nor the burner's gas begins without a full, unbroken purge after those tests. Its airflow was shown by two sensors that were both off before the fan started.
 - Both valves shut within the set ticks of the rod losing the flame, and within three seconds if it never shows one. They shut on the tick that the airflow is lost.
-- There are never more ignitions than the allowed attempts, unless a flame lasts three seconds without the spark or the button is deliberately pressed. Once the last one begins, a power cut leaves a lockout.
+- A possible gas leak locks out on the tick that it shows. That's pressure that stays after venting, rises during the inlet's test, or falls at any time between filling and the burner's gas.
+- A flame with the gas off locks out on that tick, except in the two seconds after a shutdown or a power-up. A reset lifts that lockout for just one tick while the flame lasts.
+- An ignition that reaches its run's `--attempts` is the last, whatever a later run allows, unless a flame lasts three seconds without the spark or the button is deliberately pressed. Once it begins, a power cut leaves a lockout. A run that lowers `--attempts` below the failures so far still gets that one ignition.
+- Short of a reset, attempts come back only a minute after a flame is proven, or when the demand ends with one. A power cut gives none back.
 - A locked-out boiler has no gas and no spark. Only a deliberate press ends the lockout, and a power cut doesn't.
 - Each of the controller's ticks finishes, without a panic.
 
-These hold of the simulated burner itself, with any faults at any times (src/burner.stet). No fault breaks the self-check or the photocell.
+### Of the simulated boiler itself
+With any faults at any times (src/burner.stet). No fault breaks the self-check or the photocell, and the proofs rest on that.
 - Both valves are switched off within the set ticks of the real flame going out, and within three seconds if it never lights.
+- Damp is never taken for a flame. The gas only stays on as the spark stops if the burner is really alight, and a false flame is always a real one or a stuck circuit.
 - A flame circuit that's stuck on a tick when both valves are open leaves only the fan running, and locks out with that as the cause.
 - A flame circuit that works never causes that failure or that lockout.
 
+With most faults. The exceptions can really happen, and are open questions in NOTES.md.
+- The spark and the burner's gas follow a full purge with real airflow, and stop when it does. The exception takes two faults in one start: the air switch sticks closed after the fan starts, and the flue is blocked or the fan sensor is stuck too (src/airflow.stet).
+- There's no spark and the burner gets no gas if a valve leaks or the gas switch is stuck, unless the inlet leaks while the supply is low. That's for a start in which none of those faults comes or goes once the fan is on (src/leaks.stet).
+
+With no faults, and any options, demand and memory (src/heating.stet):
+- A boiler that isn't locked out is alight after at most the purge and 30.4 seconds of demand. It stays alight while the demand lasts, until the restart after a day.
+- Its only failure is an ignition that's cut short.
+
+### Of the program that runs
+The proofs above watch a controller from outside. These tie them to the command.
+- On each tick the driver reads the board once, and gives the controller just those readings. It drives nothing but the controller's outputs, or everything off, and stores nothing but its memory (src/driver.stet).
+- Each change to the memory is handed to storage, and an attempt is stored before its spark. If storing fails, everything is switched off.
+- Nothing but the driver steps the controller, works the board or stores the memory (src/main.stet).
+- As a script plays, the simulated boiler has the controller's outputs, or none without power. The controller has the run's options, and each of its ticks is the one that the proofs are about (src/bench.stet).
+- A new memory counts as stored only once a durable save has returned, and what's saved reads back the same. A file with a wrong checksum is a lockout, and one that can't be read is never taken for a new boiler (src/storage.stet).
+
 It's also proved that:
 - Every failure that the controller reports uses up an attempt or locks out, and a tick doesn't allocate (src/controller.stet).
-- The board gets the controller's outputs, each change to the memory is handed to storage, and an attempt is stored before its spark. If storing fails, everything is switched off (src/driver.stet).
 - Current that's about equal both ways is never taken for a flame (src/flame.stet).
+- No mix of faults makes the simulated boiler panic (src/plant.stet).
 - The ring forgets only its oldest start (src/starts.stet).
 
 ## What's only tested
-That a sound boiler does light, which failure any other fault is reported as, that a stuck circuit is recorded once and keeps the fan running, the diagnosis and its wording, the simulated boiler, and reading and playing a script. So is the memory's file: that it outlasts kills, power losses and a failing disk, that damage to it is noticed, that an older version's file opens, and that two commands at once take turns.
+- Which low supplies hide a leaking inlet, which failure any other fault is reported as, and that a stuck circuit is recorded once and keeps the fan running.
+- That a deliberate press does end a lockout, that attempts do come back, and that leakage stops a start.
+- The diagnosis and its wording, the log, and that the simulated boiler acts as its faults' names say.
+- Reading a script, and that each step does what it says. So is that the command passes on its options, and its exit codes.
+- The memory's file: that it's read from where it was saved, that it outlasts kills, power losses and a failing disk, that the checksum notices damage, that an older version's file opens, and that two commands at once take turns.
+
+The ranges of the options are checked at run time, as the command line is read.
 
 NOTES.md has the open questions and the smaller rules.
