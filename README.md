@@ -98,7 +98,7 @@ It's also proved that:
 - Which low supplies hide a leaking inlet, which failure any other fault is reported as, and that a stuck circuit is recorded once and keeps the fan running.
 - That a deliberate press does end a lockout, that attempts do come back, and that leakage stops a start.
 - The diagnosis and its wording, the log, and that the simulated boiler acts as its faults' names say.
-- Reading a script, and that each step does what it says. So is that the command passes on its options, and its exit codes.
+- Reading a script, that each step does what it says, that the command passes on its options, and its exit codes.
 - The memory's file: that it's read from where it was saved, that it outlasts kills, power losses and a failing disk, that the checksum notices damage, that an older version's file opens, and that two commands at once take turns.
 
 The ranges of the options are checked at run time, as the command line is read.

@@ -26,6 +26,7 @@ pub fn play<E>(steps: [Step], settings: Settings, note: fn(Size, Str) fails E) {
   var bench = Bench { settings }
   bench.power_on(note)
   for step in steps {
+    // No step changes the options, or leaves the boiler with outputs that nobody is driving.
     invariant bench.is_wired() and bench.settings == settings
 
     if step is not :wait(_) { note(bench.now, "> {log.step_text(step)}") }
