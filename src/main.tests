@@ -440,3 +440,14 @@ test "a stuck air switch hides a blocked flue only in the start that it stuck in
     expect outcome.stdout.contains("LOCKED OUT: the air switch stayed closed while the fan was off")
   })
 }
+
+test "two leaking valves lock out before the spark, even with a low supply" with scenarios {
+  with_tool(() => {
+    outcome = play("fault inlet_leak\nfault outlet_leak\nfault gas_low 18%\ndemand on\nwait 1m\n")
+    expect outcome.exit_code == 1 and not outcome.stdout.contains("igniter on")
+
+    note = run_command("notes flat").stdout
+    expect note.contains("URGENT") and note.contains("1. inlet gas valve")
+    expect note.contains("2. outlet gas valve")
+  })
+}
