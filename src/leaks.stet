@@ -28,12 +28,16 @@ spec fn gas_faults(plant: Plant) -> GasFaults {
   }
 }
 
-// The faults that there have been since just before the fan started, or none if they've changed.
-spec data Steady { faults: GasFaults? = none }
+// How things have been since just before the fan started. Each is none if it has changed.
+spec data Steady { faults: GasFaults? = none, gas_low: Percent? = none }
 
 spec fn Steady.after_tick(self, driven: Outputs, plant: Plant) -> Steady {
   faults = gas_faults(plant)
-  if not driven.fan or @faults == faults { Steady { faults } } else { Steady {} }
+  gas_low = plant.degree(:gas_low)
+  Steady {
+    faults: if not driven.fan or @faults == faults { faults } else { none },
+    gas_low: if not driven.fan or @gas_low == gas_low { gas_low } else { none },
+  }
 }
 
 spec fn is_lighting_or_burning(outputs: Outputs) -> Bool {
@@ -48,6 +52,12 @@ pub type Valves { rig: Rig, steady: ProofOnly<Steady> }
     not (faults.switch_stuck_open or faults.switch_stuck_closed)
       and (not faults.inlet_leaks or faults.is_supply_low)
       and (not faults.outlet_leaks or faults.inlet_leaks)
+  }
+
+  // **Escapes.** Gas can only get out through the outlet, so the boiler never lights while that
+  // leaks, whatever the inlet does and however low the supply is, if it stays at one level.
+  claim if @steady.faults is some(faults) and @steady.gas_low is not none {
+    not (faults.outlet_leaks and is_lighting_or_burning(@rig.plant.outputs))
   }
 
   // The rest carry the proof from tick to tick.

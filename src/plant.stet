@@ -59,6 +59,8 @@ pub fn Plant.set_fault(edit self, fault: Fault, degree: Percent) {
   @faults[Int(fault)] = degree
 }
 
+pub fn Plant.degree(self, fault: Fault) -> Percent { @faults[Int(fault)] }
+
 pub fn Plant.has(self, fault: Fault) -> Bool { @degree(fault) > 0 }
 
 pub fn Plant.is_alight(self) -> Bool { @flame_ticks > 0 }
@@ -95,8 +97,6 @@ pub Plant is Board {
 
   fn drive(edit self, outputs: Outputs) { @outputs = outputs }
 }
-
-fn Plant.degree(self, fault: Fault) -> Percent { @faults[Int(fault)] }
 
 // What a fault leaves of a sound boiler's amount.
 fn Plant.reduced(self, amount: Level, fault: Fault) -> Level {
