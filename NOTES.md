@@ -3,7 +3,10 @@
 ## Open questions
 - **May a run without a stuck circuit change, where rule 2 needs it to?** Such runs were meant to keep their logs and timings, but in one case the two clash, and rule 2 was kept. A dirty or damp rod can miss a flame that lights during the trial. If that flame goes out, a photocell ends the trial within the set ticks, where it would have run its three seconds. The failure is still named by what the rod shows. The photocell does nothing else, and no fault breaks it.
 - **Should the air switch check itself, as the flame circuit does?** It's only proved at rest. If it sticks closed after the fan starts, and the flue is then blocked, that start purges and burns without enough air, for up to a day: `demand on`, `wait 20s`, `fault air_switch_stuck_closed`, `fault flue_blocked`, `wait 1m`. A fan that stops behind a stuck fan sensor is hidden in the same way. No sensor shows it, so "proven" in rule 1 is taken to mean proven by the sensors.
-- **Should there be a second pressure switch between the valves?** The one switch closes at half of full pressure, and a leak that stays on the right side of that passes its test. Both valves can leak unseen if the supply is 17% to 20% low, and the boiler then heats as if it were sound: `fault inlet_leak`, `fault outlet_leak`, `fault gas_low 18%`, `demand on`, `wait 1m`. An inlet that leaks alone is missed at 42% to 49%, where the boiler locks out for low pressure and the note isn't urgent. A switch that showed the vented space to be nearly empty would catch both.
+- **Should there be a second pressure switch between the valves?** The one switch closes at half of full pressure, so these leaks go unseen, and the note isn't urgent. A switch that showed the vented space to be nearly empty would catch the first two.
+  - A very low supply hides a leaking inlet, and the boiler locks out for low pressure: `fault inlet_leak`, `fault gas_low 47%`, `demand on`, `wait 4m`. That's from 46% low, and it sparks first up to 49%. With `fault outlet_leak` too, it's from 42% low, and there's no spark, but gas is escaping.
+  - Both valves leak, and the inlet is also stuck shut. At 17% low it sparks, and then locks out for low pressure.
+  - A fault that changes during a start can hide a leak until the next one, and the boiler heats: `fault outlet_leak`, `demand on`, `wait 24s`, `fault gas_switch_stuck_closed`, `wait 1m`. So can a supply that comes back just before filling, when both valves leak.
 
 ## Rules that must always hold
 1. Ignition never begins without a full purge with proven airflow.
@@ -20,7 +23,7 @@
 - A flame is at least 1 µA more forward than back, and at least twice as much. Otherwise 2 µA of reverse current is leakage, which stops a start.
 - Any failed start uses an attempt, even before ignition, and so does losing the flame, the air or the gas pressure during a burn.
 - An ignition that's cut short uses an attempt, whether the power failed or the demand ended.
-- A valve that may be passing gas, or a flame with the gas off, locks out at once, whatever else fails on that tick. The pressure between the valves is watched from the end of venting until the gas comes on, so through the purge too. A leak that begins at another time is left for the next start.
+- A valve that may be passing gas, or a flame with the gas off, locks out at once, whatever else fails on that tick. The pressure between the valves is watched from the end of venting until the gas comes on, so through the purge too. Pressure that comes within 0.3 s of opening the inlet counts, since an empty space can't fill so soon. A leak that begins at another time is left for the next start.
 - The attempts come back after a minute of flame, when the demand ends with a proven flame, or at a reset.
 - A burn is restarted after a day, so that the sensors are proved again.
 - A flame circuit that's stuck on a tick when both valves are open locks out at once, and leaves only the fan running. That comes before any other failure on the tick, and before the demand ending. The start is recorded once, with its readings from before that tick. The note isn't urgent, and only the control board explains it.

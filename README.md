@@ -58,7 +58,7 @@ These hold with power cuts between any two ticks, and any options in each run (s
 - Gas reaches the burner only once both valves have passed in that start. The space between them is vented for three seconds through the outlet alone and stays empty for four, and it's filled for three through the inlet alone and holds for four.
 - Neither the spark nor the burner's gas begins without a full, unbroken purge after those tests. Its airflow was shown by two sensors that were both off before the fan started.
 - Both valves shut within the set ticks of the rod losing the flame, and within three seconds if it never shows one. They shut on the tick that the airflow is lost.
-- A possible gas leak locks out on the tick that it shows. That's pressure that stays after venting, rises during the inlet's test, or falls at any time between filling and the burner's gas.
+- A possible gas leak locks out on the tick that it shows. That's pressure that stays after venting, rises during the inlet's test, comes within 0.3 seconds of opening the inlet, or falls at any time between filling and the burner's gas.
 - A flame with the gas off locks out on that tick, except in the two seconds after a shutdown or a power-up. A reset lifts that lockout for just one tick while the flame lasts.
 - An ignition that reaches its run's `--attempts` is the last, whatever a later run allows, unless a flame lasts three seconds without the spark or the button is deliberately pressed. Once it begins, a power cut leaves a lockout. A run that lowers `--attempts` below the failures so far still gets that one ignition.
 - Short of a reset, attempts come back only a minute after a flame is proven, or when the demand ends with one. A power cut gives none back.
@@ -75,6 +75,7 @@ With any faults at any times (src/burner.stet). No fault breaks the self-check o
 With most faults. The exceptions can really happen, and are open questions in NOTES.md.
 - The spark and the burner's gas follow a full purge with real airflow, and stop when it does. The exception takes two faults in one start: the air switch sticks closed after the fan starts, and the flue is blocked or the fan sensor is stuck too (src/airflow.stet).
 - There's no spark and the burner gets no gas if a valve leaks or the gas switch is stuck, unless the inlet leaks while the supply is low. That's for a start in which none of those faults comes or goes once the fan is on (src/leaks.stet).
+- In such a start, a low supply never hides a leaking outlet, even if both valves leak. The supply has to stay at one level, and the inlet mustn't be stuck shut.
 
 With no faults, and any options, demand and memory (src/heating.stet):
 - A boiler that isn't locked out is alight after at most the purge and 30.4 seconds of demand. It stays alight while the demand lasts, until the restart after a day.

@@ -1,13 +1,13 @@
 import ./flame { Rod }
 
-// What a sound boiler that answers at once would show in this phase.
-fn sound_inputs(phase: Phase) -> Inputs {
-  outputs = phase.outputs()
+// What a sound boiler that answers as soon as it can would show on the next tick.
+fn Controller.sound_inputs(self) -> Inputs {
+  outputs = @outputs()
   Inputs {
     demand: true,
     fan_at_speed: outputs.fan,
     air_switch: outputs.fan,
-    gas_switch: phase is not (:vent | :inlet_test),
+    gas_switch: if @phase == :fill { @ticks >= 3 } else { @phase is not (:vent | :inlet_test) },
     rod: if outputs.feeds_burner() { Rod { forward: 50, reverse: 2 } } else { Rod {} },
   }
 }
@@ -15,7 +15,7 @@ fn sound_inputs(phase: Phase) -> Inputs {
 fn Controller.run_to(edit self, phase: Phase) {
   for _ in 0..2000 {
     if @phase == phase { return }
-    _ = @tick(sound_inputs(@phase))
+    _ = @tick(@sound_inputs())
   }
 
   panic("it never reached {phase}")
@@ -27,21 +27,17 @@ fn controller_at(phase: Phase, settings: Settings = Settings {}) -> Controller {
   controller
 }
 
-fn Controller.tick_dark(edit self) -> Event? {
-  @tick(Inputs { ..sound_inputs(@phase), rod: Rod {} })
-}
+fn Controller.tick_dark(edit self) -> Event? { @tick(Inputs { ..@sound_inputs(), rod: Rod {} }) }
 
 test "a sound start passes through each phase once, and is timed" {
   var controller = controller_at(:standby), phases = List<Phase>()
   for _ in 0..2000 {
-    if controller.tick(sound_inputs(controller.phase)) is some(:entered(phase)) {
-      phases.push(phase)
-    }
+    if controller.tick(controller.sound_inputs()) is some(:entered(phase)) { phases.push(phase) }
   }
 
   expect phases == Phase.all.filter(phase => phase is not (:standby | :post_purge))
   expect controller.saved().starts.newest_first()
-    == [Start { fan_ticks: 1, air_ticks: 1, gas_ticks: 1, light_ticks: 1, flame: 48, leakage: 0 }]
+    == [Start { fan_ticks: 1, air_ticks: 1, gas_ticks: 4, light_ticks: 1, flame: 48, leakage: 0 }]
 }
 
 test "a lost flame shuts both valves on the set tick" (settings: Settings) {
@@ -60,7 +56,7 @@ test "a flame that keeps going out uses up the attempts, and nothing starts agai
 
   expect controller.memory.latch == :locked(:flame_lost)
   controller.run_to(:standby)
-  for _ in 0..70_000 { expect controller.tick(sound_inputs(:standby)) is none }
+  for _ in 0..70_000 { expect controller.tick(controller.sound_inputs()) is none }
 }
 
 test "a power cut during ignition uses an attempt, and at any other time it doesn't" {
@@ -72,7 +68,7 @@ test "a power cut during ignition uses an attempt, and at any other time it does
 test "the end of the demand stops any phase, and uses an attempt only during ignition" {
   phase = each(Phase.all.filter(phase => phase != :standby))
   var controller = controller_at(phase)
-  _ = controller.tick(Inputs { ..sound_inputs(phase), demand: false })
+  _ = controller.tick(Inputs { ..controller.sound_inputs(), demand: false })
   expect controller.outputs() == Outputs { fan: true }
   expect controller.memory.latch == :open(if phase is :spark | :trial | :settle { 1 } else { 0 })
 }
@@ -84,7 +80,7 @@ test "a minute of flame, or a demand that's met, gives the attempts back" {
   if each(true, false) {
     controller.run_to(:steady)
   } else {
-    _ = controller.tick(Inputs { ..sound_inputs(:burning), demand: false })
+    _ = controller.tick(Inputs { ..controller.sound_inputs(), demand: false })
   }
 
   expect controller.saved().latch == :open(0)
@@ -115,7 +111,7 @@ test "a circuit that sticks with the gas on is recorded once, with the readings 
 
   for _ in 0..500 { expect controller.tick(stuck) is none }
 
-  timed = Start { ..start, fan_ticks: 1, air_ticks: 1, gas_ticks: 1, leakage: 0 }
+  timed = Start { ..start, fan_ticks: 1, air_ticks: 1, gas_ticks: 4, leakage: 0 }
   expect controller.saved().starts.newest_first()
     == [Start { ..timed, failure: :circuit_stuck, locked_out: true }]
 }

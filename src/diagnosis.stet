@@ -28,6 +28,7 @@ fn suspects(failure: Failure) -> List<(Part, Int)> {
     :air_lost => [(:flue, 55), (:air_switch, 45)]
     :wont_vent => [(:gas_switch, 45), (:outlet_valve, 40), (:inlet_valve, 15)]
     :inlet_leak => [(:inlet_valve, 90), (:gas_switch, 10)]
+    :wasnt_empty => [(:inlet_valve, 60), (:outlet_valve, 30), (:gas_switch, 10)]
     :no_gas => [(:gas_supply, 50), (:inlet_valve, 30), (:gas_switch, 20)]
     :outlet_leak => [(:outlet_valve, 90), (:gas_switch, 10)]
     :gas_lost => [(:gas_supply, 55), (:inlet_valve, 25), (:gas_switch, 20)]

@@ -67,9 +67,9 @@ test "each fault ends in a stored lockout that names its symptom" {
   expect Eeprom.memory.latch == :locked(failure)
 }
 
-// src/leaks.stet proves what a full supply shows. These are the supplies that its claim leaves out.
-test "only a few low supplies hide a leaking inlet valve" {
-  (outlet_leak, hidden) = each((0, (42, 49)), (100, (17, 20)))
+// src/leaks.stet proves what a full supply shows. These are the supplies that its claims leave out.
+test "only a few low supplies hide a leaking inlet valve, and only if the outlet holds" {
+  outlet_leak = each(0, 100)
   for degree in 1..=100 {
     Eeprom.memory = Memory.new()
     var plant = calling_for_heat()
@@ -80,7 +80,7 @@ test "only a few low supplies hide a leaking inlet valve" {
 
     // A start that gets as far as its spark is stored as cut short.
     has_sparked = Eeprom.memory.starts.get(0)?.failure == :cut_short
-    expect has_sparked == (hidden.0 <= degree <= hidden.1)
+    expect has_sparked == (outlet_leak == 0 and 46 <= degree <= 49)
   }
 }
 

@@ -84,9 +84,9 @@ spec fn is_on_course(controller: Controller, plant: Plant) -> Bool {
     :rest_check => not plant.is_alight() and ticks < 30 and fan <= max(1000 - 40 * ticks, 0)
     :fan_check => not plant.is_alight() and ticks < 18 and fan == 50 * ticks and air == 25 * ticks
     :air_check => not plant.is_alight() and ticks < 6 and fan >= 900 and air == 450 + 25 * ticks
-    :vent => is_ready and ticks < 30 and gas <= max(1000 - 30 * ticks, 499)
-    :inlet_test => is_ready and ticks < 40 and gas < 500
-    :fill => is_ready and ticks < 30 and gas >= min(30 * ticks, 500)
+    :vent => is_ready and ticks < 30 and gas <= most_while_venting(ticks)
+    :inlet_test => is_ready and ticks < 40 and gas <= 180
+    :fill => is_ready and ticks < 30 and min(30 * ticks, 500) <= gas <= most_while_filling(ticks)
     :outlet_test => is_ready and ticks < 40 and gas >= 500
     :purge => is_ready and ticks < controller.settings.purge and gas >= 500
     :spark => is_ready and ticks < 5 and gas >= 500
@@ -98,6 +98,22 @@ spec fn is_on_course(controller: Controller, plant: Plant) -> Bool {
     :settle => is_blowing and plant.is_alight() and gas >= 500 and ticks < 30
     :burning => is_blowing and plant.is_alight() and gas >= 500 and ticks < 600
     :steady => is_blowing and plant.is_alight() and gas >= 500 and ticks < 864_000
+  }
+}
+
+// The gas pressure falls ever more slowly, so it takes three straight lines to bound it.
+spec fn most_while_venting(ticks: Int) -> Int {
+  max(1000 - 45 * ticks, max(820 - 25 * ticks, 570 - 13 * ticks))
+}
+
+// It's still short of the switch's 500 after three ticks, so a sound boiler never fills too soon.
+spec fn most_while_filling(ticks: Int) -> Int {
+  match ticks {
+    0 => 180
+    1 => 303
+    2 => 407
+    3 => 495
+    else => 1000
   }
 }
 

@@ -28,15 +28,19 @@ spec fn gas_faults(plant: Plant) -> GasFaults {
   }
 }
 
-// How things have been since just before the fan started. Each is none if it has changed.
-spec data Steady { faults: GasFaults? = none, gas_low: Percent? = none }
+// How things have been since just before the fan started.
+spec data Steady {
+  faults: GasFaults? = none,  // None if they've changed.
+  gas_low: Percent? = none,   // None if it has changed, or the inlet valve has been stuck shut.
+}
 
 spec fn Steady.after_tick(self, driven: Outputs, plant: Plant) -> Steady {
   faults = gas_faults(plant)
   gas_low = plant.degree(:gas_low)
+  is_level = not driven.fan or @gas_low == gas_low
   Steady {
     faults: if not driven.fan or @faults == faults { faults } else { none },
-    gas_low: if not driven.fan or @gas_low == gas_low { gas_low } else { none },
+    gas_low: if is_level and not plant.has(:inlet_stuck_shut) { gas_low } else { none },
   }
 }
 
@@ -55,7 +59,7 @@ pub type Valves { rig: Rig, steady: ProofOnly<Steady> }
   }
 
   // **Escapes.** Gas can only get out through the outlet, so the boiler never lights while that
-  // leaks, whatever the inlet does and however low the supply is, if it stays at one level.
+  // leaks, even if the inlet leaks too. The supply may be at any one level, if the inlet can open.
   claim if @steady.faults is some(faults) and @steady.gas_low is not none {
     not (faults.outlet_leaks and is_lighting_or_burning(@rig.plant.outputs))
   }
@@ -65,6 +69,11 @@ pub type Valves { rig: Rig, steady: ProofOnly<Steady> }
   claim if @rig.controller.memory.latch is :locked(_) { @rig.controller.phase.stage == :idle }
   claim if @steady.faults is some(faults) {
     pressure_agrees(@rig.controller, @rig.plant.gas_pressure, faults)
+  }
+  claim if @steady.faults is some(faults) and @steady.gas_low is some(gas_low) {
+    not (faults.inlet_leaks and faults.outlet_leaks)
+      or faults.switch_stuck_open
+      or two_leaks_agree(@rig.controller, @rig.plant.gas_pressure, gas_low)
   }
 
 // After a power cut it begins here again, with the boiler in any state.
@@ -99,5 +108,21 @@ spec fn pressure_agrees(controller: Controller, pressure: Int, faults: GasFaults
     :outlet_test => is_inlet_cleared and (not will_fall or pressure <= 1000 - 12 * ticks)
     :purge => is_inlet_cleared and (not will_fall or pressure <= 520 - 12 * ticks)
     :spark | :trial | :settle | :burning | :steady => is_inlet_cleared and not will_fall
+  }
+}
+
+// Two leaks settle at about three fifths of the supply. If that's at most a quarter low, the space
+// reaches 400 in the inlet's test, and then fills too soon. If it's lower, the filled space drains.
+spec fn two_leaks_agree(controller: Controller, pressure: Int, gas_low: Percent) -> Bool {
+  ticks = controller.ticks
+  will_drain = gas_low > 25
+  match controller.phase {
+    :standby | :rest_check | :fan_check | :air_check | :post_purge => true
+    :vent => will_drain or pressure >= min(7 * ticks, 200)
+    :inlet_test => will_drain or pressure >= min(min(200 + 10 * ticks, 260 + 4 * ticks), 400)
+    :fill => will_drain or (ticks < 3 and pressure >= min(400 + 40 * ticks, 475))
+    :outlet_test => will_drain and pressure <= 1000 - 10 * ticks
+    :purge => will_drain and pressure <= 600 - 3 * ticks
+    :spark | :trial | :settle | :burning | :steady => false
   }
 }

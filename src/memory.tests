@@ -9,7 +9,10 @@ test "the last allowed attempt locks out, and no earlier one does" (allowed: Att
 }
 
 test "a leak or a false flame locks out at once" {
-  failure = each(Failure.wont_vent, Failure.inlet_leak, Failure.outlet_leak, Failure.false_flame)
+  failure = each(
+    Failure.wont_vent, Failure.inlet_leak, Failure.wasnt_empty, Failure.outlet_leak,
+    Failure.false_flame,
+  )
   var memory = Memory.new()
   memory.record_failure(Start {}, failure, 5)
   expect memory.latch == :locked(failure)

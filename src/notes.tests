@@ -47,7 +47,7 @@ test "only a possible gas leak is urgent" {
   var memory = Memory.new()
   memory.record_failure(sound, failure, 1)
   expect write(memory).contains("URGENT")
-    == (failure is :wont_vent | :inlet_leak | :outlet_leak | :false_flame)
+    == (failure is :wont_vent | :inlet_leak | :wasnt_empty | :outlet_leak | :false_flame)
 }
 
 test "failed attempts are reported before there's a lockout" {

@@ -60,10 +60,11 @@ spec fn ValveTest.sensing(self, is_open: Bool, is_other_open: Bool, is_right: Bo
   ValveTest { opened: @opened, held: @held + 1, has_passed: @has_passed or @held + 1 >= 40 }
 }
 
-// Pressure stays after venting, rises between the vented valves, or falls between the filled ones
-// at any time before the burner's gas.
+// Pressure stays after venting, rises between the vented valves, comes in the first three ticks of
+// filling, or falls between the filled valves at any time before the burner's gas.
 spec fn Witness.sees_leak(self, inputs: Inputs) -> Bool {
-  if not @driven.fan or @driven.inlet { return false }
+  if not @driven.fan or @has_gas() { return false }
+  if @driven.inlet { return inputs.gas_switch and @outlet_test.opened < 3 }
   if @driven.outlet {
     return inputs.gas_switch and @inlet_test.held == 0 and @inlet_test.opened == 29
   }

@@ -20,6 +20,7 @@ const rest_ticks = 30  // Long enough for the fan to coast to a stop.
 const sensor_timeout = 50
 const valve_open_ticks = 30
 const valve_hold_ticks = 40
+const min_fill_ticks = 4  // What a full supply takes to close the gas switch, from an empty space.
 const spark_ticks = 5
 const trial_ticks = 30
 const settle_ticks = 30
@@ -107,10 +108,12 @@ fn Situation.has_lost_unseen_flame(self, settings: Settings) -> Bool {
 }
 
 // The vented space has to stay empty, and the filled one has to stay full until the gas comes on.
+// The switch can't tell empty from nearly half full, but the time that it takes to fill can.
 fn Situation.valve_failure(self) -> Failure? {
   match @phase {
     :vent if @ticks >= valve_open_ticks and @inputs.gas_switch => :wont_vent
     :inlet_test if @inputs.gas_switch => :inlet_leak
+    :fill if @ticks < min_fill_ticks and @inputs.gas_switch => :wasnt_empty
     :outlet_test | :purge | :spark if not @inputs.gas_switch => :outlet_leak
     else => none
   }

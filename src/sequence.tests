@@ -40,6 +40,12 @@ test "the gas switch has to move both ways, and each valve has to hold" {
   expect verdict_of(:outlet_test, 40, pressed) == :go(:purge)
 }
 
+test "a space that fills sooner than an empty one can is a possible leak" {
+  expect verdict_of(:fill, 3, blowing) == :stay
+  expect verdict_of(:fill, 3, pressed) == :abort(:wasnt_empty)
+  expect verdict_of(:fill, 4, pressed) == :stay
+}
+
 test "the filled space has to hold its pressure until the gas comes on" {
   (phase, ticks) = each((Phase.purge, 1), (Phase.purge, 150), (Phase.spark, 1), (Phase.spark, 5))
   expect verdict_of(phase, u32(ticks), blowing) == :abort(:outlet_leak)

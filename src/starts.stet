@@ -25,6 +25,7 @@ pub table Failure | is_dangerous: Bool | symptom: Str {
   cut_short       | false              | "the power or the demand stopped during ignition"
   memory_damaged  | true               | "the controller's memory was damaged"
   circuit_stuck   | true               | "the flame circuit was stuck on"
+  wasnt_empty     | true               | "gas was already between the valves when the inlet opened"
 }
 
 // A measurement is none if the start didn't get that far.
