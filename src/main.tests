@@ -451,3 +451,10 @@ test "two leaking valves lock out before the spark, even with a low supply" with
     expect note.contains("2. outlet gas valve")
   })
 }
+
+test "a burner that's starved of gas isn't blamed on its igniter" with scenarios {
+  with_tool(() => {
+    _ = play("fault igniter_worn 10%\nfault gas_low 45%\ndemand on\nwait 4m\n")
+    expect run_command("notes flat").stdout.contains("Check first, in this order:\n1. gas supply")
+  })
+}
