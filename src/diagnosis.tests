@@ -15,14 +15,18 @@ FakeEeprom is Eeprom {
   }
 }
 
-// Plays a script on a new boiler, and ranks the parts from what it stored.
-fn parts_after(steps: Str) -> List<Part> {
+// Plays a script on a new boiler, and returns the starts that it stored.
+fn starts_after(steps: Str, settings: Settings = Settings {}) -> List<Start> {
   var eeprom = FakeEeprom {}
   with Eeprom = edit eeprom {
-    bench.play(script.parse(steps), Settings {}, (_, _) => {})
+    bench.play(script.parse(steps), settings, (_, _) => {})
   }
 
-  diagnose(eeprom.memory.starts.newest_first()).map(finding => finding.part)
+  eeprom.memory.starts.newest_first()
+}
+
+fn parts_after(steps: Str) -> List<Part> {
+  diagnose(starts_after(steps)).map(finding => finding.part)
 }
 
 const call_for_heat = "demand on\nwait 4m\ndemand off\nwait 1m\n"
@@ -72,6 +76,40 @@ test "a part that's wearing out is named before it fails, and comes first when i
   expect parts_after(wearing) == [part]
   expect parts_after("{wearing}fault {fault}\n{call_for_heat}").first() == part
   expect parts_after("{wearing}fix {fault}\n{call_for_heat}").is_empty()
+}
+
+// Each part is worn, but its readings are still sound.
+const fair_wear = """
+  fault fan_worn 20%
+  fault flue_blocked 20%
+  fault gas_low 3%
+  fault igniter_worn 15%
+  fault rod_dirty 40%
+  fault rod_damp 5%
+  """
+
+// The first failure locks out, so no later attempt can make up for what it was blamed on.
+fn check_blame(wear: Str, at: Int, fault: Str, part: Part) {
+  steps = "{wear}\ndemand on\nwait {at}\nfault {fault}\nwait 1m"
+  starts = starts_after(steps, Settings { attempts: 1 })
+  if starts[0].failure is none { return }
+  expect diagnose(starts).any(finding => finding.part == part and finding.explains_latest(starts))
+}
+
+test "whenever a part breaks and stops a start, it's among those to check first" {
+  wear = each("", fair_wear)
+  expect parts_after("{wear}\n{call_for_heat}").is_empty()
+
+  (fault, part, _, _) = each(sudden_faults)
+  for at in 130..500 { check_blame(wear, at, fault, part) }
+}
+
+test "however badly a part is worn, it's among those to check first if it stops a start" {
+  wear = each("", fair_wear)
+  (fault, _, part) = each(slow_faults)
+  for degree in 1..=100 {
+    for at in [0, 300, 600] { check_blame(wear, at, "{fault} {degree}%", part) }
+  }
 }
 
 test "a sound boiler needs no parts" {
