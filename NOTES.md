@@ -1,7 +1,7 @@
 # Notes
 
 ## Open questions
-- **May a run without a stuck circuit change, where rule 2 needs it to?** Such runs were meant to keep their logs and timings, but in one case the two clash, and rule 2 was kept. A dirty or damp rod can miss a flame that lights during the trial. If that flame goes out, a photocell ends the trial within the set ticks, where it would have run its three seconds. The failure is still named by what the rod shows. The photocell does nothing else, and no fault breaks it.
+- **May a run without a stuck circuit change, where rule 2 needs it to?** Such runs were meant to keep their logs and timings, but in one case the two clash, and rule 2 was kept. A dirty or damp rod can miss a flame that lights during the trial. If that flame goes out, a photocell ends the trial within the set ticks, where it would have run its three seconds. The failure is named as if the trial had run its course. The photocell does nothing else, and no fault breaks it.
 - **Should the air switch check itself, as the flame circuit does?** It's only proved at rest. If it sticks closed after the fan starts, and the flue is then blocked, that start purges and burns without enough air, for up to a day: `demand on`, `wait 20s`, `fault air_switch_stuck_closed`, `fault flue_blocked`, `wait 1m`. A fan that stops behind a stuck fan sensor is hidden in the same way. No sensor shows it, so "proven" in rule 1 is taken to mean proven by the sensors.
 - **Should there be a second pressure switch between the valves?** The one switch closes at half of full pressure, so these leaks go unseen, and the note isn't urgent. A switch that showed the vented space to be nearly empty would catch the first two.
   - A very low supply hides a leaking inlet, and the boiler locks out for low pressure: `fault inlet_leak`, `fault gas_low 47%`, `demand on`, `wait 4m`. That's from 46% low, and it sparks first up to 49%. With `fault outlet_leak` too, it's from 42% low, and there's no spark, but gas is escaping.
@@ -21,6 +21,7 @@
 - A start takes 3 s at rest, up to 5 s each for the fan and the air switch, 14 s for the valve tests, the purge, 0.5 s of spark, up to 3 s of gas and spark, and 3 s of unbroken flame without the spark.
 - The fan clears the flue for 10 s after every shutdown and every power-up. A flame may linger for the first 2 s. After that it's a false flame, and the fan runs on while it lasts.
 - A flame is at least 1 µA more forward than back, and at least twice as much. Otherwise 2 µA of reverse current is leakage, which stops a start.
+- A trial that ends with no current in the rod and no gas pressure is blamed on the gas, and not on the igniter.
 - Any failed start uses an attempt, even before ignition, and so does losing the flame, the air or the gas pressure during a burn.
 - An ignition that's cut short uses an attempt, whether the power failed or the demand ended.
 - A valve that may be passing gas, or a flame with the gas off, locks out at once, whatever else fails on that tick. The pressure between the valves is watched from the end of venting until the gas comes on, so through the purge too. Pressure that comes within 0.3 s of opening the inlet counts, since an empty space can't fill so soon. A leak that begins at another time is left for the next start.

@@ -150,9 +150,10 @@ fn Situation.hold(self, is_right: Bool, length: Ticks, next: Phase, failure: Fai
   if not is_right { :abort(failure) } else if @ticks < length { :stay } else { :go(next) }
 }
 
-// Names a missing flame by what the rod shows in its place.
+// Names a missing flame by what the rod shows in its place, or else by a lack of gas.
 fn Situation.flame_failure(self) -> Failure {
   if @signal == :leakage { return :leakage }
   if @signal == :faint { return :faint_flame }
-  if @phase == :trial { :no_flame } else { :flame_lost }
+  if @phase != :trial { return :flame_lost }
+  if @inputs.gas_switch { :no_flame } else { :no_gas }
 }

@@ -86,6 +86,11 @@ test "a trial that doesn't light says what the rod showed" {
   expect verdict_of(:trial, 30, pressed, :leakage) == :abort(:leakage)
 }
 
+test "a trial that ends dark and without pressure had no gas" {
+  expect verdict_of(:trial, 29, blowing) == :stay
+  expect verdict_of(:trial, 30, blowing) == :abort(:no_gas)
+}
+
 test "a flame may flicker only once it has settled" {
   phase = each(Phase.burning, Phase.steady)
   expect verdict_of(:settle, 9, pressed, dark_ticks: 1) == :abort(:flame_lost)
