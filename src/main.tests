@@ -458,3 +458,21 @@ test "a burner that's starved of gas isn't blamed on its igniter" with scenarios
     expect run_command("notes flat").stdout.contains("Check first, in this order:\n1. gas supply")
   })
 }
+
+test "a press that begins just as the lockout is logged ends it" with scenarios {
+  with_tool(() => {
+    steps = "demand on\nwait 45s\nfault draught\nwait 3s\nbutton down\nwait 5s\nbutton up\nwait 1\n"
+    expect_log(
+      play(steps, "--attempts 1"),
+      0,
+      "gas on",
+      """
+        0:00:45.0  > fault draught
+        0:00:48.0  LOCKED OUT: the burner didn't light
+        0:00:48.0  > button down
+        0:00:53.0  > button up
+        0:00:53.1  reset
+        """,
+    )
+  })
+}
