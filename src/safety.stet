@@ -40,6 +40,7 @@ spec data Witness {
   tries: Tries = Tries {},  // Since the last deliberate press, or three seconds of `lit`.
   was_up: Bool = false,     // The button has been up since the power came on.
   held: Int = 0,            // The button down, after it was up.
+  locked: Int = 0,          // Ticks that began with a lockout.
 }
 
 // The code has helpers like these two. The claims don't use them, so a slip in one can't hide.
@@ -76,7 +77,7 @@ spec fn Witness.sees_deliberate_press(self, inputs: Inputs) -> Bool {
   30 <= @held <= 100 and not inputs.reset_button
 }
 
-spec fn Witness.sensing(self, inputs: Inputs) -> Witness {
+spec fn Witness.sensing(self, inputs: Inputs, memory: Memory) -> Witness {
   has_gas = @has_gas()
   is_shut = not @driven.inlet and not @driven.outlet
   has_flame = inputs.rod.signal() == :flame
@@ -103,6 +104,7 @@ spec fn Witness.sensing(self, inputs: Inputs) -> Witness {
     tries: if lit >= 30 or @sees_deliberate_press(inputs) { Tries {} } else { @tries },
     was_up: @was_up or not inputs.reset_button,
     held: if inputs.reset_button and @was_up { @held + 1 } else { 0 },
+    locked: if has_lockout(memory) { @locked + 1 } else { 0 },
   }
 }
 
@@ -154,7 +156,7 @@ pub fn Watched.new(settings: Settings, memory: Memory) -> Watched {
 
 pub fn Watched.tick(edit self, inputs: Inputs) {
   spec settings = (old @controller).settings
-  spec seen = (old @witness).sensing(inputs)
+  spec seen = (old @witness).sensing(inputs, (old @controller).memory)
 
   // **Purge.** The spark begins only after a full purge with proven airflow, and so does the gas.
   claim if @witness.driven.igniter and not seen.driven.igniter { seen.purged >= settings.purge }
@@ -203,6 +205,11 @@ pub fn Watched.tick(edit self, inputs: Inputs) {
     (old @witness).sees_deliberate_press(inputs)
   }
 
+  // And one that began during the lockout always does, unless there's a false flame.
+  claim if (old @witness).sees_deliberate_press(inputs) and seen.locked > (old @witness).held {
+    not has_lockout(@controller.memory) or inputs.rod.signal() == :flame
+  }
+
   // The claims above are about ticks that finish, and every tick does.
   claim never panics
   claim terminates
@@ -212,9 +219,7 @@ pub fn Watched.tick(edit self, inputs: Inputs) {
   claim @controller == (old @controller).after_tick(inputs).0
 
   event = @controller.tick(inputs)
-  @witness = proof_only(
-    @witness.sensing(inputs).hearing(event).driving(@controller.outputs(), settings.attempts)
-  )
+  @witness = proof_only(seen.hearing(event).driving(@controller.outputs(), settings.attempts))
 }
 
 // Only the saved memory is left, and the next run may have other options. The witness starts again
@@ -278,8 +283,8 @@ spec fn attempts_agree(controller: Controller, tries: Tries) -> Bool {
 }
 
 spec fn button_agrees(controller: Controller, witness: Witness) -> Bool {
-  match controller.button {
-    :unproven => true
+  witness.locked >= 0 and (witness.was_up or witness.held == 0) and match controller.button {
+    :unproven => not witness.was_up or witness.held > min(witness.locked, 100)
     :up => witness.was_up and witness.held == 0
     :down(held) => witness.was_up and witness.held == held
   }
