@@ -48,7 +48,7 @@ A script has one step on each line, and `#` begins a comment. Name it as `-` to 
 | `demand on`, `demand off` | Calls for heat, or stops. |
 | `fault draught`, `fault igniter_worn 50%`, `fix draught` | Breaks or mends something. With no degree, a fault is total. |
 | `power off`, `power on` | Cuts or restores the power. |
-| `button down`, `button up` | The reset button. Hold it for 3 to 10 seconds during a lockout, and let go. |
+| `button down`, `button up` | The reset button. Hold it for 3 to 10 seconds during a lockout, and let go. One that's down as the power comes on is taken to be jammed, so `wait 1` first. |
 
 The exit code is 0, or 1 if the boiler is left locked out. It's 2 for a wrong option or script, or a file that can't be read, and 3 if the memory couldn't be stored, which shuts the boiler down.
 
@@ -62,7 +62,7 @@ These hold with power cuts between any two ticks, and any options in each run (s
 - A flame with the gas off locks out on that tick, except in the two seconds after a shutdown or a power-up. A reset lifts that lockout for just one tick while the flame lasts.
 - An ignition that reaches its run's `--attempts` is the last, whatever a later run allows, unless a flame lasts three seconds without the spark or the button is deliberately pressed. Once it begins, a power cut leaves a lockout. A run that lowers `--attempts` below the failures so far still gets that one ignition.
 - Short of a reset, attempts come back only a minute after a flame is proven, or when the demand ends with one. A power cut gives none back.
-- A locked-out boiler has no gas and no spark. Only a deliberate press ends the lockout, and a power cut doesn't.
+- A locked-out boiler has no gas and no spark. Only a deliberate press ends the lockout, and a power cut doesn't. One that begins during the lockout always does, unless there's a false flame.
 - Each of the controller's ticks finishes, without a panic.
 
 ### Of the simulated boiler itself
@@ -97,7 +97,7 @@ It's also proved that:
 
 ## What's only tested
 - Which low supplies hide a leaking inlet, which failure any other fault is reported as, and that a stuck circuit is recorded once and keeps the fan running.
-- That a deliberate press does end a lockout, that attempts do come back, and that leakage stops a start.
+- That attempts do come back, and that leakage stops a start.
 - The diagnosis and its wording, the log, and that the simulated boiler acts as its faults' names say.
 - Reading a script, that each step does what it says, that the command passes on its options, and its exit codes.
 - The memory's file: that it's read from where it was saved, that it outlasts kills, power losses and a failing disk, that the checksum notices damage, that an older version's file opens, and that two commands at once take turns.

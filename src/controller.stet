@@ -58,9 +58,10 @@ pub fn Controller.tick(edit self, inputs: Inputs) -> Event? {
   @dark_ticks = if is_dark { @dark_ticks + 1 } else { 0 }
   @measure(inputs)
 
-  // Only a press that begins during the lockout can end it.
+  // Only a press that begins during the lockout can end it. The button is read before then too, so
+  // that one can begin on the lockout's first tick.
   if not @memory.is_locked() { @button = :unproven }
-  is_reset = @memory.is_locked() and @button.sample(inputs.reset_button)
+  is_reset = @button.sample(inputs.reset_button)
 
   // Until it's mended, the circuit that caused this lockout adds no failure, and the fan runs on.
   if inputs.fails_self_check and @memory.latch == :locked(:circuit_stuck) {
