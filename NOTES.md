@@ -7,6 +7,9 @@
   - A very low supply hides a leaking inlet, and the boiler locks out for low pressure: `fault inlet_leak`, `fault gas_low 47%`, `demand on`, `wait 4m`. That's from 46% low, and it sparks first up to 49%. With `fault outlet_leak` too, it's from 42% low, and there's no spark, but gas is escaping.
   - Both valves leak, and the inlet is also stuck shut. At 17% low it sparks, and then locks out for low pressure.
   - A fault that changes during a start can hide a leak until the next one, and the boiler heats: `fault outlet_leak`, `demand on`, `wait 24s`, `fault gas_switch_stuck_closed`, `wait 1m`. So can a supply that comes back just before filling, when both valves leak.
+- **Should the photocell help to name a failure?** With `fault rod_dirty`, it sees the flame that the rod misses, yet the note says that the burner didn't light, and puts the igniter before the rod.
+- **Should lowering `--attempts` below the failures so far lock out at once?** After three failures under `--attempts 5`, a run with `--attempts 1` still gets one ignition.
+- **Should an urgent note outlast a reset?** A reset ends a leak's lockout like any other. The note then says "Ready to heat" and isn't urgent, though it still lists the valves, and the next start tests them again.
 
 ## Rules that must always hold
 1. Ignition never begins without a full purge with proven airflow.
@@ -25,7 +28,7 @@
 - Any failed start uses an attempt, even before ignition, and so does losing the flame, the air or the gas pressure during a burn.
 - An ignition that's cut short uses an attempt, whether the power failed or the demand ended.
 - A valve that may be passing gas, or a flame with the gas off, locks out at once, whatever else fails on that tick. The pressure between the valves is watched from the end of venting until the gas comes on, so through the purge too. Pressure that comes within 0.3 s of opening the inlet counts, since an empty space can't fill so soon. A leak that begins at another time is left for the next start.
-- The attempts come back after a minute of flame, when the demand ends with a proven flame, or at a reset.
+- The attempts come back after a minute of flame, when the demand ends a proven burn, or at a reset.
 - A burn is restarted after a day, so that the sensors are proved again.
 - A flame circuit that's stuck on a tick when both valves are open locks out at once, and leaves only the fan running. That comes before any other failure on the tick, and before the demand ending. The start is recorded once, with its readings from before that tick. The note isn't urgent, and only the control board explains it.
 - While that lockout lasts, even after a power cut, the stuck circuit adds no lockout or start, and the fan runs on until it's mended. As with a false flame, the fan doesn't start again if it comes back.

@@ -61,7 +61,7 @@ These hold with power cuts between any two ticks, and any options in each run (s
 - A possible gas leak locks out on the tick that it shows. That's pressure that stays after venting, rises during the inlet's test, comes within 0.3 seconds of opening the inlet, or falls at any time between filling and the burner's gas.
 - A flame with the gas off locks out on that tick, except in the two seconds after a shutdown or a power-up. A reset lifts that lockout for just one tick while the flame lasts.
 - An ignition that reaches its run's `--attempts` is the last, whatever a later run allows, unless a flame lasts three seconds without the spark or the button is deliberately pressed. Once it begins, a power cut leaves a lockout. A run that lowers `--attempts` below the failures so far still gets that one ignition.
-- Short of a reset, attempts come back only a minute after a flame is proven, or when the demand ends with one. A power cut gives none back.
+- Short of a reset, attempts come back only a minute after a flame is proven, or when the demand ends a proven burn, even one whose flame has only just gone out. A power cut gives none back.
 - A locked-out boiler has no gas and no spark. Only a deliberate press ends the lockout, and a power cut doesn't. One that begins during the lockout always does, unless there's a false flame.
 - Each of the controller's ticks finishes, without a panic.
 
@@ -96,9 +96,9 @@ It's also proved that:
 - The ring forgets only its oldest start (src/starts.stet).
 
 ## What's only tested
-- Which low supplies hide a leaking inlet, which failure any other fault is reported as, and that a stuck circuit is recorded once and keeps the fan running.
+- Which low supplies hide a leaking inlet, which failure any other fault is reported as, that a flame lost during a burn counts as a failure, and that a stuck circuit is recorded once and keeps the fan running.
 - That attempts do come back, and that leakage stops a start.
-- The diagnosis and its wording, the log, and that the simulated boiler acts as its faults' names say.
+- The diagnosis and its wording, that the part which stopped a start is among those to check first, the log, and that the simulated boiler acts as its faults' names say.
 - Reading a script, that each step does what it says, that the command passes on its options, and its exit codes.
 - The memory's file: that it's read from where it was saved, that it outlasts kills, power losses and a failing disk, that the checksum notices damage, that an older version's file opens, and that two commands at once take turns.
 
