@@ -476,3 +476,44 @@ test "a press that begins just as the lockout is logged ends it" with scenarios 
     )
   })
 }
+
+test "an air switch that sticks closed fails the attempt, so it can't hide a blocked flue"
+    with scenarios {
+  with_tool(() => {
+    expect_log(
+      play("demand on\nwait 20s\nfault air_switch_stuck_closed\nfault flue_blocked\nwait 1h\n"),
+      1,
+      "testing the inlet valve",
+      """
+        0:00:20.0  > fault air_switch_stuck_closed
+        0:00:20.0  > fault flue_blocked
+        0:00:20.1  attempt 1 of 3 failed: the air switch was stuck closed
+        0:00:30.1  standing by
+        0:00:30.2  checking that the sensors are at rest
+        0:00:33.2  attempt 2 of 3 failed: the air switch stayed closed while the fan was off
+        0:00:43.2  standing by
+        0:00:43.3  checking that the sensors are at rest
+        0:00:46.3  LOCKED OUT: the air switch stayed closed while the fan was off
+        0:00:56.3  waiting for a reset
+        """,
+    )
+
+    stdout = """
+      LOCKED OUT: the air switch stayed closed while the fan was off.
+      There's no heat until it's reset.
+
+      Check first, in this order:
+      1. air pressure switch
+         - the air switch stayed closed while the fan was off
+         - the air switch was stuck closed
+
+      Starts, newest first (! marks a poor reading):
+           fan      air      gas    light    flame  leakage  result
+             -        -        -        -        -   0.0 µA  the air switch stayed closed while the fan was off (lockout)
+             -        -        -        -        -   0.0 µA  the air switch stayed closed while the fan was off
+         1.8 s    0.6 s        -        -        -   0.0 µA  the air switch was stuck closed
+
+      """
+    expect run_command("notes flat") == CommandResult { exit_code: 1, stdout }
+  })
+}
