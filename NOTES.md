@@ -2,7 +2,6 @@
 
 ## Open questions
 - **May a run without a stuck circuit change, where rule 2 needs it to?** Such runs were meant to keep their logs and timings, but in one case the two clash, and rule 2 was kept. A dirty or damp rod can miss a flame that lights during the trial. If that flame goes out, a photocell ends the trial within the set ticks, where it would have run its three seconds. The failure is named as if the trial had run its course. The photocell does nothing else, and no fault breaks it.
-- **Should the air switch check itself, as the flame circuit does?** It's only proved at rest. If it sticks closed after the fan starts, and the flue is then blocked, that start purges and burns without enough air, for up to a day: `demand on`, `wait 20s`, `fault air_switch_stuck_closed`, `fault flue_blocked`, `wait 1m`. A fan that stops behind a stuck fan sensor is hidden in the same way. No sensor shows it, so "proven" in rule 1 is taken to mean proven by the sensors.
 - **Should there be a second pressure switch between the valves?** The one switch closes at half of full pressure, so these leaks go unseen, and the note isn't urgent. A switch that showed the vented space to be nearly empty would catch the first two.
   - A very low supply hides a leaking inlet, and the boiler locks out for low pressure: `fault inlet_leak`, `fault gas_low 47%`, `demand on`, `wait 4m`. That's from 46% low, and it sparks first up to 49%. With `fault outlet_leak` too, it's from 42% low, and there's no spark, but gas is escaping.
   - Both valves leak, and the inlet is also stuck shut. At 17% low it sparks, and then locks out for low pressure.
@@ -12,13 +11,13 @@
 - **Should an urgent note outlast a reset?** A reset ends a leak's lockout like any other. The note then says "Ready to heat" and isn't urgent, though it still lists the valves, and the next start tests them again.
 
 ## Rules that must always hold
-1. Ignition never begins without a full purge with proven airflow.
+1. Whatever faults a script gives, and whenever, the spark and the burner's gas follow a full purge with real airflow, and stop when it does.
 2. Whatever faults a script gives, and whenever, both valves shut within the set ticks of the real flame going out, and within three seconds if it never lights.
 3. Using up the allowed attempts locks the boiler out. Cutting the power never earns another attempt.
 4. A lockout survives power cuts, and only a deliberate reset ends it.
 5. Gas is never let through to the burner until each valve has been tested by itself in that start.
 6. Damp on the flame rod is never taken for a flame.
-7. A flame circuit that works is never reported as stuck.
+7. A flame circuit or an air switch that works is never reported as stuck.
 
 ## Other rules
 - A start takes 3 s at rest, up to 5 s each for the fan and the air switch, 14 s for the valve tests, the purge, 0.5 s of spark, up to 3 s of gas and spark, and 3 s of unbroken flame without the spark.
@@ -26,6 +25,7 @@
 - A flame is at least 1 µA more forward than back, and at least twice as much. Otherwise 2 µA of reverse current is leakage, which stops a start.
 - A trial that ends with no current in the rod and no gas pressure is blamed on the gas, and not on the igniter.
 - Any failed start uses an attempt, even before ignition, and so does losing the flame, the air or the gas pressure during a burn.
+- From the tick after `fan on` until the shutdown, an air switch that's stuck closed fails the attempt on that tick. That comes after the failures that lock out at once, and before any other, or the demand ending. Only the air pressure switch explains it.
 - An ignition that's cut short uses an attempt, whether the power failed or the demand ended.
 - A valve that may be passing gas, or a flame with the gas off, locks out at once, whatever else fails on that tick. The pressure between the valves is watched from the end of venting until the gas comes on, so through the purge too. Pressure that comes within 0.3 s of opening the inlet counts, since an empty space can't fill so soon. A leak that begins at another time is left for the next start.
 - The attempts come back after a minute of flame, when the demand ends a proven burn, or at a reset.

@@ -2,7 +2,7 @@
 
 Lights and supervises a simulated boiler, and turns its failed starts into a note for a repairs desk. The boiler, its timings and its faults are invented. Don't use this on a real one.
 
-Each start checks that the sensors are at rest, sees the fan sensor and the air switch change, tests the two gas valves one at a time with the pressure switch between them, purges while that pressure holds, and then lights. The flame rod is read on every tick, which is a tenth of a second, and its circuit checks itself as often. A photocell watches for a flame that the rod misses while the burner is being lit. The last eight starts are kept with their timings, which show a part that's wearing out.
+Each start checks that the sensors are at rest, sees the fan sensor and the air switch change, tests the two gas valves one at a time with the pressure switch between them, purges while that pressure holds, and then lights. The flame rod is read on every tick, which is a tenth of a second, and its circuit checks itself as often. So does the air switch, once the fan is on. A photocell watches for a flame that the rod misses while the burner is being lit. The last eight starts are kept with their timings, which show a part that's wearing out.
 
 ## Running it
 Build it with `stet build`, which writes tmp/main.
@@ -66,14 +66,15 @@ These hold with power cuts between any two ticks, and any options in each run (s
 - Each of the controller's ticks finishes, without a panic.
 
 ### Of the simulated boiler itself
-With any faults at any times (src/burner.stet). No fault breaks the self-check or the photocell, and the proofs rest on that.
+With any faults at any times (src/airflow.stet and src/burner.stet). No fault breaks the two self-checks or the photocell, and the proofs rest on that.
+- The spark and the burner's gas follow a full purge with real airflow, and stop when it does. Real airflow is at least 60% of a sound boiler's air pressure.
+- An air switch that's stuck closed stops the start on that tick, from the tick after `fan on` until the shutdown. One that works is never reported as stuck, then or at rest.
 - Both valves are switched off within the set ticks of the real flame going out, and within three seconds if it never lights.
 - Damp is never taken for a flame. The gas only stays on as the spark stops if the burner is really alight, and a false flame is always a real one or a stuck circuit.
 - A flame circuit that's stuck on a tick when both valves are open leaves only the fan running, and locks out with that as the cause.
 - A flame circuit that works never causes that failure or that lockout.
 
 With most faults. The exceptions can really happen, and are open questions in NOTES.md.
-- The spark and the burner's gas follow a full purge with real airflow, and stop when it does. The exception takes two faults in one start: the air switch sticks closed after the fan starts, and the flue is blocked or the fan sensor is stuck too (src/airflow.stet).
 - There's no spark and the burner gets no gas if a valve leaks or the gas switch is stuck, unless the inlet leaks while the supply is low. That's for a start in which none of those faults comes or goes once the fan is on (src/leaks.stet).
 - In such a start, a low supply never hides a leaking outlet, even if both valves leak. The supply has to stay at one level, and the inlet mustn't be stuck shut.
 

@@ -13,6 +13,9 @@ pub data Inputs {
   // On every tick, the flame circuit is cut off from the rod for an instant. A circuit that works
   // then shows no current, whatever the flame or the damp is doing.
   fails_self_check: Bool = false,
+
+  // On every tick, the air switch is cut off from the flue for an instant, and should spring open.
+  air_switch_sticks: Bool = false,
 }
 
 // The valves are in series: gas passes the inlet valve and then the outlet valve.

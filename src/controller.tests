@@ -73,6 +73,23 @@ test "the end of the demand stops any phase, and uses an attempt only during ign
   expect controller.memory.latch == :open(if phase is :spark | :trial | :settle { 1 } else { 0 })
 }
 
+test "an air switch that sticks once the fan is on uses one attempt, even as the demand ends" {
+  phase = each(Phase.all)
+  var controller = controller_at(phase)
+  inputs = Inputs {
+    ..controller.sound_inputs(),
+    air_switch_sticks: true,
+    demand: each(true, false),
+  }
+
+  is_checked = phase is not (:standby | :rest_check | :post_purge)
+  expect (controller.tick(inputs) == :failed(:air_stuck)) == is_checked
+
+  // The shutdown that follows adds no failure.
+  for _ in 0..20 { _ = controller.tick(Inputs { air_switch_sticks: true }) }
+  expect controller.saved().latch == :open(if is_checked { 1 } else { 0 })
+}
+
 test "a minute of flame, or a demand that's met, gives the attempts back" {
   var controller = Controller.power_up(Settings {}, controller_at(:trial).saved())
   controller.run_to(:burning)

@@ -23,7 +23,7 @@ pub table Part  | title: Str {
 fn suspects(failure: Failure) -> List<(Part, Int)> {
   match failure {
     :fan_wont_stop | :no_fan => [(:fan, 90), (:control_board, 10)]
-    :air_wont_open => [(:air_switch, 100)]
+    :air_wont_open | :air_stuck => [(:air_switch, 100)]
     :no_air => [(:air_switch, 55), (:flue, 45)]
     :air_lost => [(:flue, 55), (:air_switch, 45)]
     :wont_vent => [(:gas_switch, 45), (:outlet_valve, 40), (:inlet_valve, 15)]

@@ -138,24 +138,20 @@ test "a memory that doesn't answer counts as one that wasn't stored" {
 }
 
 test "a day's burn stops to prove the sensors, and catches one that has stuck meanwhile" {
-  (fault, failure) = each(
-    (Fault.fan_sensor_stuck, Failure.fan_wont_stop),
-    (Fault.air_switch_stuck_closed, Failure.air_wont_open),
-  )
   var plant = calling_for_heat()
   var controller = with Board = edit plant { power_up(Settings {}) }
   with Board = edit plant {
     while controller.phase != :steady { _ = tick(edit controller) }
   }
 
-  plant.set_fault(fault, 100)
+  plant.set_fault(:fan_sensor_stuck, 100)
   with Board = edit plant {
     for _ in 1..864_000 { expect tick(edit controller) is none }
     expect tick(edit controller) == :entered(:post_purge)
     for _ in 0..600 { _ = tick(edit controller) }
   }
 
-  expect Eeprom.memory.latch == :locked(failure)
+  expect Eeprom.memory.latch == :locked(:fan_wont_stop)
 }
 
 type Upset = fault(Fault, Percent) | fix(Fault) | toggle_demand | power_cut

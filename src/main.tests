@@ -431,12 +431,13 @@ test "a valve that starts to leak during the purge locks out before the spark" w
   })
 }
 
-test "a stuck air switch hides a blocked flue only in the start that it stuck in" with scenarios {
+test "a stuck air switch never hides a blocked flue, before the fan starts or after"
+    with scenarios {
   with_tool(() => {
-    (wait, sparks) = each(("130", 0), ("20s", 1))
+    wait = each("130", "131", "20s")
     faults = "fault air_switch_stuck_closed\nfault flue_blocked\n"
     outcome = play("demand on\nwait {wait}\n{faults}wait 2m\npower off\npower on\nwait 2m\n")
-    expect outcome.stdout.count("igniter on") == sparks
+    expect outcome.stdout.count("igniter on") == 0
     expect outcome.stdout.contains("LOCKED OUT: the air switch stayed closed while the fan was off")
   })
 }

@@ -77,6 +77,7 @@ pub fn Plant.inputs(self) -> Inputs {
     rod: @rod(),
     photocell: @is_alight(),
     fails_self_check: @has(:flame_circuit_stuck),
+    air_switch_sticks: @has(:air_switch_stuck_closed),
   }
 }
 

@@ -119,9 +119,12 @@ fn Situation.valve_failure(self) -> Failure? {
   }
 }
 
-// Once the airflow has been proven, it has to last until the burner is shut down.
+// From the moment that the fan starts, the air switch has to be able to open. Once the airflow has
+// been proven, it has to last until the burner is shut down.
 fn Situation.airflow_failure(self) -> Failure? {
-  if @phase is :standby | :rest_check | :fan_check | :post_purge { return none }
+  if @phase is :standby | :rest_check | :post_purge { return none }
+  if @inputs.air_switch_sticks { return :air_stuck }
+  if @phase == :fan_check { return none }
   if not @inputs.fan_at_speed { return :no_fan }
   if @phase != :air_check and not @inputs.air_switch { return :air_lost }
   none

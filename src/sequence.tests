@@ -69,6 +69,16 @@ test "losing the air on the purge's last tick stops the start" {
   expect verdict_of(:purge, 150, Inputs { ..pressed, fan_at_speed: false }) == :abort(:no_fan)
 }
 
+test "a stuck air switch comes after the failures that lock out at once, and before any other" {
+  stuck = Inputs { air_switch_sticks: true }
+  expect verdict_of(:trial, 1, Inputs { ..stuck, fails_self_check: true }) == :abort(:circuit_stuck)
+  expect verdict_of(:purge, 1, stuck, :flame) == :abort(:false_flame)
+  expect verdict_of(:purge, 1, stuck) == :abort(:outlet_leak)
+  for phase in [Phase.fan_check, Phase.air_check, Phase.fill, Phase.trial, Phase.burning] {
+    expect verdict_of(phase, 50, stuck, :leakage, dark_ticks: 8) == :abort(:air_stuck)
+  }
+}
+
 test "damp that comes after the rest check still stops the start before the gas" {
   phase = each(Phase.purge, Phase.spark)
   expect verdict_of(phase, 1, pressed, :leakage) == :abort(:leakage)

@@ -26,6 +26,7 @@ pub table Failure | is_dangerous: Bool | symptom: Str {
   memory_damaged  | true               | "the controller's memory was damaged"
   circuit_stuck   | true               | "the flame circuit was stuck on"
   wasnt_empty     | true               | "gas was already between the valves when the inlet opened"
+  air_stuck       | false              | "the air switch was stuck closed"
 }
 
 // A measurement is none if the start didn't get that far.
