@@ -518,3 +518,83 @@ test "an air switch that sticks closed fails the attempt, so it can't hide a blo
     expect run_command("notes flat") == CommandResult { exit_code: 1, stdout }
   })
 }
+
+const two_leaks = "fault inlet_leak\nfault outlet_leak\nfault gas_low 60%\ndemand on\nwait 4m\n"
+const press_reset = "button down\nwait 5s\nbutton up\n"
+
+test "gas that escapes on a low supply is an urgent lockout" with scenarios {
+  with_tool(() => {
+    outcome = play(two_leaks)
+    expect outcome.exit_code == 1
+    expect outcome.stdout.ends_with("""
+      0:00:18.5  testing the inlet valve
+      0:00:22.5  LOCKED OUT: pressure rose between the shut valves
+      0:00:32.5  waiting for a reset
+
+      """)
+    expect run_command("notes flat").stdout.starts_with("""
+      LOCKED OUT: pressure rose between the shut valves.
+      URGENT: gas may be passing a valve. Don't reset it before a visit.
+
+      Check first, in this order:
+      1. inlet gas valve
+      """)
+  })
+}
+
+test "a gas switch that sticks while filling doesn't hide a leaking outlet" with scenarios {
+  with_tool(() => {
+    faults = "fault outlet_leak\ndemand on\nwait 24s\nfault gas_switch_stuck_closed\nwait 1m\n"
+    outcome = play("{faults}fix outlet_leak\nfix gas_switch_stuck_closed\n{press_reset}wait 1m\n")
+    log_text = """
+      0:00:00.0  powered up: clearing the flue
+      0:00:00.0  > fault outlet_leak
+      0:00:00.0  > demand on
+      0:00:10.0  standing by
+      0:00:10.1  checking that the sensors are at rest
+      0:00:13.1  fan on
+      0:00:14.9  fan up to speed
+      0:00:15.5  airflow proven: outlet valve open, to vent
+      0:00:18.5  testing the inlet valve
+      0:00:22.5  inlet valve open, to fill
+      0:00:24.0  > fault gas_switch_stuck_closed
+      0:00:25.5  testing the outlet valve
+      0:00:29.5  LOCKED OUT: pressure fell between the shut valves
+      0:00:39.5  waiting for a reset
+      0:01:24.0  > fix outlet_leak
+      0:01:24.0  > fix gas_switch_stuck_closed
+      0:01:24.0  > button down
+      0:01:29.0  > button up
+      0:01:29.1  reset
+      0:01:29.2  checking that the sensors are at rest
+      0:01:32.2  fan on
+      0:01:34.0  fan up to speed
+      0:01:34.6  airflow proven: outlet valve open, to vent
+      0:01:37.6  testing the inlet valve
+      0:01:41.6  inlet valve open, to fill
+      0:01:44.6  testing the outlet valve
+      0:01:48.6  both valves hold: purging
+      0:02:03.6  igniter on
+      0:02:04.1  gas on
+      0:02:04.5  flame seen: igniter off
+      0:02:07.5  flame proven: heating
+
+      """
+    expect outcome == CommandResult { stdout: log_text }
+
+    stdout = """
+      Ready to heat.
+
+      Worth a look:
+      1. outlet gas valve
+         - pressure fell between the shut valves
+
+      Starts, newest first (! marks a poor reading):
+           fan      air      gas    light    flame  leakage  result
+         1.8 s    0.6 s    0.5 s    0.4 s   4.8 µA   0.0 µA  heated
+         1.8 s    0.6 s    0.5 s        -        -   0.0 µA  pressure fell between the shut valves (lockout)
+
+      """
+    expect run_command("notes flat") == CommandResult { stdout }
+  })
+}
