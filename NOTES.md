@@ -2,10 +2,6 @@
 
 ## Open questions
 - **May a run without a stuck circuit change, where rule 2 needs it to?** Such runs were meant to keep their logs and timings, but in one case the two clash, and rule 2 was kept. A dirty or damp rod can miss a flame that lights during the trial. If that flame goes out, a photocell ends the trial within the set ticks, where it would have run its three seconds. The failure is named as if the trial had run its course. The photocell does nothing else, and no fault breaks it.
-- **Should there be a second pressure switch between the valves?** The one switch closes at half of full pressure, so these leaks go unseen, and the note isn't urgent. A switch that showed the vented space to be nearly empty would catch the first two.
-  - A very low supply hides a leaking inlet, and the boiler locks out for low pressure: `fault inlet_leak`, `fault gas_low 47%`, `demand on`, `wait 4m`. That's from 46% low, and it sparks first up to 49%. With `fault outlet_leak` too, it's from 42% low, and there's no spark, but gas is escaping.
-  - Both valves leak, and the inlet is also stuck shut. At 17% low it sparks, and then locks out for low pressure.
-  - A fault that changes during a start can hide a leak until the next one, and the boiler heats: `fault outlet_leak`, `demand on`, `wait 24s`, `fault gas_switch_stuck_closed`, `wait 1m`. So can a supply that comes back just before filling, when both valves leak.
 - **Should the photocell help to name a failure?** With `fault rod_dirty`, it sees the flame that the rod misses, yet the note says that the burner didn't light, and puts the igniter before the rod.
 - **Should lowering `--attempts` below the failures so far lock out at once?** After three failures under `--attempts 5`, a run with `--attempts 1` still gets one ignition.
 - **Should an urgent note outlast a reset?** A reset ends a leak's lockout like any other. The note then says "Ready to heat" and isn't urgent, though it still lists the valves, and the next start tests them again.
@@ -18,6 +14,7 @@
 5. Gas is never let through to the burner until each valve has been tested by itself in that start.
 6. Damp on the flame rod is never taken for a flame.
 7. A flame circuit or an air switch that works is never reported as stuck.
+8. Valves that don't leak never fail the gauge's comparisons.
 
 ## Other rules
 - A start takes 3 s at rest, up to 5 s each for the fan and the air switch, 14 s for the valve tests, the purge, 0.5 s of spark, up to 3 s of gas and spark, and 3 s of unbroken flame without the spark.
@@ -28,6 +25,7 @@
 - From the tick after `fan on` until the shutdown, an air switch that's stuck closed fails the attempt on that tick. That comes after the failures that lock out at once, and before any other, or the demand ending. Only the air pressure switch explains it.
 - An ignition that's cut short uses an attempt, whether the power failed or the demand ended.
 - A valve that may be passing gas, or a flame with the gas off, locks out at once, whatever else fails on that tick. The pressure between the valves is watched from the end of venting until the gas comes on, so through the purge too. Pressure that comes within 0.3 s of opening the inlet counts, since an empty space can't fill so soon. A leak that begins at another time is left for the next start.
+- On the last tick of each valve's four-second test, a gauge compares the real pressure between the valves with that on the tick when the test was logged. Any rise in the inlet's test, or any fall in the outlet's, is a leak. One that shows in no check is accepted.
 - The attempts come back after a minute of flame, when the demand ends a proven burn, or at a reset.
 - A burn is restarted after a day, so that the sensors are proved again.
 - A flame circuit that's stuck on a tick when both valves are open locks out at once, and leaves only the fan running. That comes before any other failure on the tick, and before the demand ending. The start is recorded once, with its readings from before that tick. The note isn't urgent, and only the control board explains it.

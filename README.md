@@ -2,7 +2,7 @@
 
 Lights and supervises a simulated boiler, and turns its failed starts into a note for a repairs desk. The boiler, its timings and its faults are invented. Don't use this on a real one.
 
-Each start checks that the sensors are at rest, sees the fan sensor and the air switch change, tests the two gas valves one at a time with the pressure switch between them, purges while that pressure holds, and then lights. The flame rod is read on every tick, which is a tenth of a second, and its circuit checks itself as often. So does the air switch, once the fan is on. A photocell watches for a flame that the rod misses while the burner is being lit. The last eight starts are kept with their timings, which show a part that's wearing out.
+Each start checks that the sensors are at rest, sees the fan sensor and the air switch change, tests the two gas valves one at a time with the pressure switch and the gauge between them, purges while that pressure holds, and then lights. The flame rod is read on every tick, which is a tenth of a second, and its circuit checks itself as often. So does the air switch, once the fan is on. A photocell watches for a flame that the rod misses while the burner is being lit. The last eight starts are kept with their timings, which show a part that's wearing out.
 
 ## Running it
 Build it with `stet build`, which writes tmp/main.
@@ -52,6 +52,14 @@ A script has one step on each line, and `#` begins a comment. Name it as `-` to 
 
 The exit code is 0, or 1 if the boiler is left locked out. It's 2 for a wrong option or script, or a file that can't be read, and 3 if the memory couldn't be stored, which shuts the boiler down.
 
+## Leaks that it can't see
+A leak that shows in no check is accepted, and the note isn't urgent. These figures are for a new boiler with a steady supply.
+- With next to no supply, 97% low or more, nothing shows a leaking inlet, or two leaks. If the space between the valves began fuller than the supply, that can happen sooner, but never at 75% low or less.
+- An outlet that leaks alone isn't tested if the space won't fill. That's from 42% low, or if the inlet is stuck shut.
+- An outlet that's stuck shut can't vent the space, and hides a leaking inlet from 49% low. At just 49%, it goes on to spark. If the outlet leaks too, that's from 42% low.
+
+A leak that begins after its valve's test, or that a change in the supply masks during it, may be left for the next start.
+
 ## What's proved
 ### For any sensor readings
 These hold with power cuts between any two ticks, and any options in each run (src/safety.stet). They stop at what the sensors say.
@@ -66,16 +74,18 @@ These hold with power cuts between any two ticks, and any options in each run (s
 - Each of the controller's ticks finishes, without a panic.
 
 ### Of the simulated boiler itself
-With any faults at any times (src/airflow.stet and src/burner.stet). No fault breaks the two self-checks or the photocell, and the proofs rest on that.
+With any faults at any times (src/airflow.stet, src/holds.stet and src/burner.stet). No fault breaks the two self-checks, the gauge or the photocell, and the proofs rest on that.
 - The spark and the burner's gas follow a full purge with real airflow, and stop when it does. Real airflow is at least 60% of a sound boiler's air pressure.
 - An air switch that's stuck closed stops the start on that tick, from the tick after `fan on` until the shutdown. One that works is never reported as stuck, then or at rest.
+- Any rise in the real pressure over the inlet's test locks out, and so does any fall over the outlet's. Valves that don't leak never fail those comparisons.
+- That finds an inlet that leaks from the start of venting to the end of its test, if the supply stays at one level, at most 75% low, and the outlet isn't stuck shut. It finds an outlet that leaks alone throughout its test, if that begins with at least 4% of full pressure.
 - Both valves are switched off within the set ticks of the real flame going out, and within three seconds if it never lights.
 - Damp is never taken for a flame. The gas only stays on as the spark stops if the burner is really alight, and a false flame is always a real one or a stuck circuit.
 - A flame circuit that's stuck on a tick when both valves are open leaves only the fan running, and locks out with that as the cause.
 - A flame circuit that works never causes that failure or that lockout.
 
-With most faults. The exceptions can really happen, and are open questions in NOTES.md.
-- There's no spark and the burner gets no gas if a valve leaks or the gas switch is stuck, unless the inlet leaks while the supply is low. That's for a start in which none of those faults comes or goes once the fan is on (src/leaks.stet).
+Of the pressure switch alone, with most faults (src/leaks.stet):
+- There's no spark and the burner gets no gas if a valve leaks or the gas switch is stuck, unless the inlet leaks while the supply is low. That's for a start in which none of those faults comes or goes once the fan is on.
 - In such a start, a low supply never hides a leaking outlet, even if both valves leak. The supply has to stay at one level, and the inlet mustn't be stuck shut.
 
 With no faults, and any options, demand and memory (src/heating.stet):
@@ -97,7 +107,7 @@ It's also proved that:
 - The ring forgets only its oldest start (src/starts.stet).
 
 ## What's only tested
-- Which low supplies hide a leaking inlet, which failure any other fault is reported as, that a flame lost during a burn counts as a failure, and that a stuck circuit is recorded once and keeps the fan running.
+- Just which supplies hide a leak, which failure any other fault is reported as, that a flame lost during a burn counts as a failure, and that a stuck circuit is recorded once and keeps the fan running.
 - That attempts do come back, and that leakage stops a start.
 - The diagnosis and its wording, that the part which stopped a start is among those to check first, the log, and that the simulated boiler acts as its faults' names say.
 - Reading a script, that each step does what it says, that the command passes on its options, and its exit codes.

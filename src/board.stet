@@ -7,6 +7,7 @@ pub data Inputs {
   fan_at_speed: Bool = false,
   air_switch: Bool = false,  // Closed by the air that the fan moves through the flue.
   gas_switch: Bool = false,  // Closed by pressure in the space between the two valves.
+  gas_pressure: Int = 0,     // A gauge on that space, in thousandths of a full supply.
   rod: Rod = Rod {},
   photocell: Bool = false,  // Sees the flame's light. It can end a trial, but never proves a flame.
 

@@ -14,6 +14,7 @@ pub type Controller {
   pub readonly ticks: Ticks = 0,
   pub readonly dark_ticks: Ticks = 0,
   pub readonly last_glow: Ticks? = none,
+  pub readonly entry_pressure: Int = 0,
   pub readonly button: Button = :unproven,
   start: Start = Start {},  // The start that's under way. It joins the ring when it ends.
 }
@@ -75,6 +76,7 @@ pub fn Controller.tick(edit self, inputs: Inputs) -> Event? {
     inputs,
     signal,
     last_glow: @last_glow,
+    entry_pressure: @entry_pressure,
   }
 
   match situation.verdict(@settings) {
@@ -115,6 +117,7 @@ fn Controller.advance(edit self, next: Phase, inputs: Inputs) -> Event {
     else => {}
   }
 
+  @entry_pressure = inputs.gas_pressure
   @enter(next)
   :entered(next)
 }

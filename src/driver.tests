@@ -67,20 +67,30 @@ test "each fault ends in a stored lockout that names its symptom" {
   expect Eeprom.memory.latch == :locked(failure)
 }
 
-// src/leaks.stet proves what a full supply shows. These are the supplies that its claims leave out.
-test "only a few low supplies hide a leaking inlet valve, and only if the outlet holds" {
-  outlet_leak = each(0, 100)
-  for degree in 1..=100 {
+// Each set of faults, the lowest supply that still shows its leak to a new boiler, and any lower
+// one that sparks. README.md gives these limits.
+const leak_limits: List<(List<Fault>, Percent, Percent?)> = [
+  ([:inlet_leak], 96, none),
+  ([:inlet_leak, :outlet_leak], 96, none),
+  ([:inlet_leak, :outlet_leak, :inlet_stuck_shut], 96, none),
+  ([:outlet_leak], 41, none),
+  ([:inlet_leak, :outlet_stuck_shut], 48, 49),
+  ([:inlet_leak, :outlet_leak, :outlet_stuck_shut], 41, none),
+]
+
+test "a leak locks out at the first attempt, unless the supply is too low to show it" {
+  (faults, limit, sparks_at) = each(leak_limits)
+  for degree in 0..=100 {
     Eeprom.memory = Memory.new()
     var plant = calling_for_heat()
-    plant.set_fault(:inlet_leak, 100)
-    plant.set_fault(:outlet_leak, outlet_leak)
+    for fault in faults { plant.set_fault(fault, 100) }
     plant.set_fault(:gas_low, degree)
     run_for(edit plant, 445)
+    expect Eeprom.memory.is_locked() == (degree <= limit)
 
     // A start that gets as far as its spark is stored as cut short.
     has_sparked = Eeprom.memory.starts.get(0)?.failure == :cut_short
-    expect has_sparked == (outlet_leak == 0 and 46 <= degree <= 49)
+    expect has_sparked == (sparks_at == degree)
   }
 }
 

@@ -85,9 +85,9 @@ spec fn is_on_course(controller: Controller, plant: Plant) -> Bool {
     :fan_check => not plant.is_alight() and ticks < 18 and fan == 50 * ticks and air == 25 * ticks
     :air_check => not plant.is_alight() and ticks < 6 and fan >= 900 and air == 450 + 25 * ticks
     :vent => is_ready and ticks < 30 and gas <= most_while_venting(ticks)
-    :inlet_test => is_ready and ticks < 40 and gas <= 180
+    :inlet_test => is_ready and ticks < 40 and gas <= 180 and gas == controller.entry_pressure
     :fill => is_ready and ticks < 30 and min(30 * ticks, 500) <= gas <= most_while_filling(ticks)
-    :outlet_test => is_ready and ticks < 40 and gas >= 500
+    :outlet_test => is_ready and ticks < 40 and gas >= 500 and gas == controller.entry_pressure
     :purge => is_ready and ticks < controller.settings.purge and gas >= 500
     :spark => is_ready and ticks < 5 and gas >= 500
     :trial => is_ready

@@ -444,12 +444,17 @@ test "a stuck air switch never hides a blocked flue, before the fan starts or af
 
 test "two leaking valves lock out before the spark, even with a low supply" with scenarios {
   with_tool(() => {
-    outcome = play("fault inlet_leak\nfault outlet_leak\nfault gas_low 18%\ndemand on\nwait 1m\n")
+    // If the space can't be vented, its pressure is level, and only the time to fill shows them.
+    (faults, second_part) = each(
+      ("fault gas_low 18%", "gas pressure switch"),
+      ("fault gas_low 25%\nfault outlet_stuck_shut", "outlet gas valve"),
+    )
+    outcome = play("fault inlet_leak\nfault outlet_leak\n{faults}\ndemand on\nwait 1m\n")
     expect outcome.exit_code == 1 and not outcome.stdout.contains("igniter on")
 
     note = run_command("notes flat").stdout
     expect note.contains("URGENT") and note.contains("1. inlet gas valve")
-    expect note.contains("2. outlet gas valve")
+    expect note.contains("2. {second_part}")
   })
 }
 

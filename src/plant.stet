@@ -74,6 +74,7 @@ pub fn Plant.inputs(self) -> Inputs {
     fan_at_speed: @fan_speed >= 900 or @has(:fan_sensor_stuck),
     air_switch: @switch(@air_pressure >= 600, :air_switch_stuck_open, :air_switch_stuck_closed),
     gas_switch: @switch(@gas_pressure >= 500, :gas_switch_stuck_open, :gas_switch_stuck_closed),
+    gas_pressure: @gas_pressure,
     rod: @rod(),
     photocell: @is_alight(),
     fails_self_check: @has(:flame_circuit_stuck),

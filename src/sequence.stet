@@ -64,6 +64,7 @@ pub data Situation {
   inputs: Inputs,
   signal: Signal,
   last_glow: Ticks? = none,  // The last tick of the trial on which the photocell saw a flame.
+  entry_pressure: Int = 0,   // The gauge's reading on the tick that the start reached this phase.
 }
 
 // The checks that run on every tick come first, and then the phase's own. The dangerous failures
@@ -108,13 +109,17 @@ fn Situation.has_lost_unseen_flame(self, settings: Settings) -> Bool {
 }
 
 // The vented space has to stay empty, and the filled one has to stay full until the gas comes on.
-// The switch can't tell empty from nearly half full, but the time that it takes to fill can.
+// The switch can't tell empty from nearly half full, but the time that it takes to fill can. The
+// gauge shows a leak that never moves the switch, by the end of each valve's test.
 fn Situation.valve_failure(self) -> Failure? {
+  is_last_tick = @ticks >= valve_hold_ticks
   match @phase {
     :vent if @ticks >= valve_open_ticks and @inputs.gas_switch => :wont_vent
     :inlet_test if @inputs.gas_switch => :inlet_leak
+    :inlet_test if is_last_tick and @inputs.gas_pressure > @entry_pressure => :inlet_leak
     :fill if @ticks < min_fill_ticks and @inputs.gas_switch => :wasnt_empty
     :outlet_test | :purge | :spark if not @inputs.gas_switch => :outlet_leak
+    :outlet_test if is_last_tick and @inputs.gas_pressure < @entry_pressure => :outlet_leak
     else => none
   }
 }

@@ -46,6 +46,18 @@ test "a space that fills sooner than an empty one can is a possible leak" {
   expect verdict_of(:fill, 4, pressed) == :stay
 }
 
+test "the gauge is compared on the last tick of each valve's test, and only one way" {
+  (phase, inputs, leak, failure, next) = each(
+    (Phase.inlet_test, blowing, 1, Failure.inlet_leak, Phase.fill),
+    (Phase.outlet_test, pressed, -1, Failure.outlet_leak, Phase.purge),
+  )
+  moved = Inputs { ..inputs, gas_pressure: leak }
+  expect verdict_of(phase, 39, moved) == :stay
+  expect verdict_of(phase, 40, moved) == :abort(failure)
+  expect verdict_of(phase, 40, Inputs { ..moved, air_switch_sticks: true }) == :abort(failure)
+  expect verdict_of(phase, 40, Inputs { ..inputs, gas_pressure: -leak }) == :go(next)
+}
+
 test "the filled space has to hold its pressure until the gas comes on" {
   (phase, ticks) = each((Phase.purge, 1), (Phase.purge, 150), (Phase.spark, 1), (Phase.spark, 5))
   expect verdict_of(phase, u32(ticks), blowing) == :abort(:outlet_leak)
