@@ -603,3 +603,67 @@ test "a gas switch that sticks while filling doesn't hide a leaking outlet" with
     expect run_command("notes flat") == CommandResult { stdout }
   })
 }
+
+const was_reset = "URGENT: it was reset after a possible gas leak, and hasn't heated since.\n"
+
+test "a leak's note stays urgent through a reset, a power cut and failed starts" with scenarios {
+  with_tool(() => {
+    stdout = """
+      0:00:00.0  powered up: clearing the flue
+      0:00:00.0  > fault inlet_leak
+      0:00:00.0  > fault outlet_leak
+      0:00:00.0  > fault gas_low 60%
+      0:00:00.0  > demand on
+      0:00:10.0  standing by
+      0:00:10.1  checking that the sensors are at rest
+      0:00:13.1  fan on
+      0:00:14.9  fan up to speed
+      0:00:15.5  airflow proven: outlet valve open, to vent
+      0:00:18.5  testing the inlet valve
+      0:00:22.5  LOCKED OUT: pressure rose between the shut valves
+      0:00:32.5  waiting for a reset
+      0:04:00.0  > demand off
+      0:04:00.0  > button down
+      0:04:05.0  > button up
+      0:04:05.1  reset
+      0:04:05.1  > power off
+      0:05:05.1  > power on
+      0:05:05.1  powered up: clearing the flue
+      0:05:15.1  standing by
+
+      """
+    expect play("{two_leaks}demand off\n{press_reset}wait 1\npower off\nwait 1m\npower on\nwait 1m")
+      == CommandResult { stdout }
+
+    rest = """
+
+      Check first, in this order:
+      1. inlet gas valve
+         - pressure rose between the shut valves
+      2. gas pressure switch
+         - pressure rose between the shut valves
+
+      Starts, newest first (! marks a poor reading):
+           fan      air      gas    light    flame  leakage  result
+         1.8 s    0.6 s        -        -        -   0.0 µA  pressure rose between the shut valves (lockout)
+
+      """
+    expect run_command("notes flat") == CommandResult { stdout: was_reset + rest }
+
+    _ = play("fault igniter_worn\ndemand on\nwait 50s")
+    expect run_command("notes flat").stdout.starts_with("{was_reset}Not locked out, but 1 attempt")
+
+    // These are enough to push the leak out of the ring.
+    for _ in 0..3 {
+      _ = run_command("run flat dead")
+      expect run_command("notes flat").stdout.starts_with("{was_reset}LOCKED OUT: the burner")
+      expect run_command("reset flat") == CommandResult { stdout: "The lockout is reset.\n" }
+    }
+
+    // The flame is proven at 48.4 seconds.
+    _ = play("demand on\nwait 483")
+    expect run_command("notes flat").stdout.starts_with(was_reset)
+    _ = play("demand on\nwait 484")
+    expect not run_command("notes flat").stdout.contains("URGENT")
+  })
+}
