@@ -23,6 +23,8 @@ pub fn Memory.damaged() -> Memory {
 
 pub fn Memory.is_locked(self) -> Bool { @latch is :locked(_) }
 
+pub fn Memory.is_urgent(self) -> Bool { @latch is :locked(cause) and cause.may_be_leak() }
+
 pub fn Memory.record_success(edit self, start: Start) { @starts.push(start) }
 
 // Uses up an attempt, and locks out if it was the last or the failure is dangerous.

@@ -21,7 +21,7 @@ fn status(memory: Memory) -> Text {
     :open(0) => "Ready to heat.\n"
     :open(failed) =>
       "Not locked out, but {failed.with_noun("attempt has", "attempts have")} failed.\n"
-    :locked(cause) if cause.is_dangerous and cause is not (:memory_damaged | :circuit_stuck) => "LOCKED OUT: {cause.symptom}.\nURGENT: gas may be passing a valve. Don't reset it before a visit.\n"
+    :locked(cause) if cause.may_be_leak() => "LOCKED OUT: {cause.symptom}.\nURGENT: gas may be passing a valve. Don't reset it before a visit.\n"
     :locked(cause) => "LOCKED OUT: {cause.symptom}.\nThere's no heat until it's reset.\n"
   }
 }

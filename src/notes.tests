@@ -50,6 +50,11 @@ test "only a possible gas leak is urgent" {
     == (failure is :wont_vent | :inlet_leak | :wasnt_empty | :outlet_leak | :false_flame)
 }
 
+// src/safety.stet proves when a memory is urgent.
+test "the note is urgent just when the memory is, and says so once" (memory: Memory) {
+  expect write(memory).count("URGENT") == if memory.is_urgent() { 1 } else { 0 }
+}
+
 test "failed attempts are reported before there's a lockout" {
   var memory = Memory.new()
   memory.record_failure(sound, :flame_lost, 3)

@@ -47,6 +47,10 @@ spec data Witness {
 spec fn Witness.has_gas(self) -> Bool { @driven.inlet and @driven.outlet }
 spec fn has_lockout(memory: Memory) -> Bool { memory.latch is :locked(_) }
 
+spec fn has_leak_lockout(memory: Memory) -> Bool {
+  memory.latch is :locked(:wont_vent | :inlet_leak | :wasnt_empty | :outlet_leak | :false_flame)
+}
+
 spec fn Witness.has_tested_valves(self) -> Bool {
   @inlet_test.has_passed and @outlet_test.has_passed
 }
@@ -144,6 +148,7 @@ pub type Watched { controller: Controller, witness: ProofOnly<Witness> }
   claim if not @witness.tries.is_spent and @witness.tries.ignitions > 0 {
     @witness.tries.ignitions < @witness.tries.most_allowed
   }
+  claim if @controller.phase.stage == :alight { not @controller.memory.is_urgent() }
   claim counts_agree(@controller, @witness)
   claim valve_tests_agree(@controller, @witness.inlet_test, @witness.outlet_test)
   claim attempts_agree(@controller, @witness.tries)
@@ -210,6 +215,17 @@ pub fn Watched.tick(edit self, inputs: Inputs) {
     not has_lockout(@controller.memory) or inputs.rod.signal() == :flame
   }
 
+  // **Urgent notes.** A lockout for a possible leak is urgent, and nothing else makes a note so.
+  claim if has_leak_lockout(@controller.memory) { @controller.saved().is_urgent() }
+  claim if @controller.saved().is_urgent() and not (old @controller).saved().is_urgent() {
+    has_leak_lockout(@controller.memory)
+  }
+
+  // It stays urgent until the boiler heats, after three seconds of flame without the spark.
+  claim if (old @controller).saved().is_urgent() {
+    @controller.saved().is_urgent() != (seen.lit >= 30 and @witness.has_gas())
+  }
+
   // The claims above are about ticks that finish, and every tick does.
   claim never panics
   claim terminates
@@ -227,6 +243,9 @@ pub fn Watched.tick(edit self, inputs: Inputs) {
 pub fn Watched.cut_power(edit self, settings: Settings) {
   // **Power cuts.** A lockout survives.
   claim if has_lockout((old @controller).memory) { has_lockout(@controller.memory) }
+
+  // So does an urgent note.
+  claim @controller.saved().is_urgent() == (old @controller).saved().is_urgent()
 
   // No attempt comes back.
   claim if (old @controller).memory.latch is :open(earlier)
@@ -251,7 +270,7 @@ spec fn counts_agree(controller: Controller, witness: Witness) -> Bool {
     :purge => witness.was_still and witness.purged >= ticks
     :spark => witness.was_still and witness.purged >= controller.settings.purge
     :trial => is_supervised and not witness.has_lit and witness.dark == ticks
-    :settle => is_alight and witness.lit >= ticks and witness.heated >= ticks
+    :settle => is_alight and witness.lit == ticks and witness.heated >= ticks
     :burning => is_alight and witness.heated >= 30 + ticks
     :steady => is_alight and witness.heated >= 630
     :post_purge => ticks > 20 or witness.since_shutdown == ticks

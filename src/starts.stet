@@ -29,6 +29,11 @@ pub table Failure | is_dangerous: Bool | symptom: Str {
   air_stuck       | false              | "the air switch was stuck closed"
 }
 
+// Gas may be passing a valve, so a lockout for this has an urgent note.
+pub fn Failure.may_be_leak(self) -> Bool {
+  @is_dangerous and self is not (:memory_damaged | :circuit_stuck)
+}
+
 // A measurement is none if the start didn't get that far.
 pub data Start {
   fan_ticks: Ticks? = none,    // From switching the fan on until it's up to speed.
