@@ -4,7 +4,6 @@
 - **May a run without a stuck circuit change, where rule 2 needs it to?** Such runs were meant to keep their logs and timings, but in one case the two clash, and rule 2 was kept. A dirty or damp rod can miss a flame that lights during the trial. If that flame goes out, a photocell ends the trial within the set ticks, where it would have run its three seconds. The failure is named as if the trial had run its course. The photocell does nothing else, and no fault breaks it.
 - **Should the photocell help to name a failure?** With `fault rod_dirty`, it sees the flame that the rod misses, yet the note says that the burner didn't light, and puts the igniter before the rod.
 - **Should lowering `--attempts` below the failures so far lock out at once?** After three failures under `--attempts 5`, a run with `--attempts 1` still gets one ignition.
-- **Should an urgent note outlast a reset?** A reset ends a leak's lockout like any other. The note then says "Ready to heat" and isn't urgent, though it still lists the valves, and the next start tests them again.
 
 ## Rules that must always hold
 1. Whatever faults a script gives, and whenever, the spark and the burner's gas follow a full purge with real airflow, and stop when it does.
@@ -15,6 +14,7 @@
 6. Damp on the flame rod is never taken for a flame.
 7. A flame circuit or an air switch that works is never reported as stuck.
 8. Valves that don't leak never fail the gauge's comparisons.
+9. Unless the memory is damaged, an urgent note stays urgent until the boiler has heated again.
 
 ## Other rules
 - A start takes 3 s at rest, up to 5 s each for the fan and the air switch, 14 s for the valve tests, the purge, 0.5 s of spark, up to 3 s of gas and spark, and 3 s of unbroken flame without the spark.
@@ -33,7 +33,8 @@
 - At any other time, a stuck circuit is judged by the current that it shows. That's a false flame, or leakage if the rod is also very damp.
 - Lowering `--attempts` below the failures so far locks out at the next failure. Raising it never ends a lockout.
 - A press of the reset button has to begin during the lockout. A reset keeps the starts.
-- A memory file that's damaged is a lockout, and its starts are lost. A folder with no memory file is a new boiler. Only `run` makes a missing folder.
+- A note is urgent from a lockout for a possible leak or a false flame until a later start logs `flame proven: heating`. Unless it's locked out for such a cause, its first line then says that it was reset. That replaces `Ready to heat.`, and stands directly above any other heading. An earlier version's memory is urgent only if it's locked out for such a cause.
+- A memory file that's damaged is a lockout, and its starts and its urgency are lost. A folder with no memory file is a new boiler. Only `run` makes a missing folder.
 - A command waits while another is running the same boiler.
 - A script with a mistake isn't run at all.
 - The note lists every part that can explain the latest failure, and older failures and poor readings set their order. Older failures fade with each good start. Only the latest reading of each kind counts.

@@ -32,7 +32,7 @@ Starts, newest first (! marks a poor reading):
    1.8 s    0.6 s    0.5 s    0.4 s   4.8 µA   0.0 µA  heated
 ```
 
-The folder holds one boiler's memory: its failed attempts, its lockout and its starts. A run begins with the power coming on, no demand and no faults, and ends with a power cut. A simulated year takes about six seconds.
+The folder holds one boiler's memory: its failed attempts, its lockout, its starts, and whether its note is urgent. After a possible gas leak, the note stays urgent until the boiler has heated again, even if it's reset. A run begins with the power coming on, no demand and no faults, and ends with a power cut. A simulated year takes about six seconds.
 
 | Option of `run` | Range | Default |
 |-|-|-|
@@ -71,6 +71,7 @@ These hold with power cuts between any two ticks, and any options in each run (s
 - An ignition that reaches its run's `--attempts` is the last, whatever a later run allows, unless a flame lasts three seconds without the spark or the button is deliberately pressed. Once it begins, a power cut leaves a lockout. A run that lowers `--attempts` below the failures so far still gets that one ignition.
 - Short of a reset, attempts come back only a minute after a flame is proven, or when the demand ends a proven burn, even one whose flame has only just gone out. A power cut gives none back.
 - A locked-out boiler has no gas and no spark. Only a deliberate press ends the lockout, and a power cut doesn't. One that begins during the lockout always does, unless there's a false flame.
+- The memory is marked urgent by a lockout for a possible leak or a false flame, and by nothing else. It stays so through resets, power cuts and failed starts, and is cleared just when a flame is proven, after three seconds without the spark.
 - Each of the controller's ticks finishes, without a panic.
 
 ### Of the simulated boiler itself
@@ -109,7 +110,7 @@ It's also proved that:
 ## What's only tested
 - Just which supplies hide a leak, which failure any other fault is reported as, that a flame lost during a burn counts as a failure, and that a stuck circuit is recorded once and keeps the fan running.
 - That attempts do come back, and that leakage stops a start.
-- The diagnosis and its wording, that the part which stopped a start is among those to check first, the log, and that the simulated boiler acts as its faults' names say.
+- The diagnosis and its wording, that the note says URGENT just when the memory is marked so, that the part which stopped a start is among those to check first, the log, and that the simulated boiler acts as its faults' names say.
 - Reading a script, that each step does what it says, that the command passes on its options, and its exit codes.
 - The memory's file: that it's read from where it was saved, that it outlasts kills, power losses and a failing disk, that the checksum notices damage, that an older version's file opens, and that two commands at once take turns.
 

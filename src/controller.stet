@@ -112,7 +112,10 @@ fn Controller.advance(edit self, next: Phase, inputs: Inputs) -> Event {
     :fan_check => @start.fan_ticks = @ticks
     :air_check => @start.air_ticks = @ticks
     :trial => @start.light_ticks = @ticks
-    :settle => @start.flame = inputs.rod.one_way()
+    :settle => {
+      @start.flame = inputs.rod.one_way()
+      @memory.clear_leak()
+    }
     :burning => @memory.restore_attempts()
     else => {}
   }

@@ -1,4 +1,5 @@
-// What the controller keeps through a power cut: the failed attempts, the lockout and the starts.
+// What the controller keeps through a power cut: the failed attempts, the lockout, the starts, and
+// whether a possible leak is still to be cleared.
 import bytes { Bytes }
 import ./starts { Failure, Ring, Start }
 
@@ -9,7 +10,11 @@ type FailedAttempts = Int where 0 <= it < max_attempts
 
 pub type Latch = open(failed: FailedAttempts) | locked(cause: Failure)
 
-pub type Memory { pub readonly latch: Latch, pub readonly starts: Ring }
+pub type Memory {
+  pub readonly latch: Latch,
+  pub readonly starts: Ring,
+  was_leak_reset: Bool = false,  // A possible leak was reset, and the boiler hasn't heated since.
+}
 
 pub Memory is Bytes { is_saved = true }
 
@@ -23,7 +28,12 @@ pub fn Memory.damaged() -> Memory {
 
 pub fn Memory.is_locked(self) -> Bool { @latch is :locked(_) }
 
-pub fn Memory.is_urgent(self) -> Bool { @latch is :locked(cause) and cause.may_be_leak() }
+pub fn Memory.is_urgent(self) -> Bool {
+  @was_leak_reset or (@latch is :locked(cause) and cause.may_be_leak())
+}
+
+// A start that gets as far as a proven flame has passed both valves' tests.
+pub fn Memory.clear_leak(edit self) { @was_leak_reset = false }
 
 pub fn Memory.record_success(edit self, start: Start) { @starts.push(start) }
 
@@ -42,5 +52,9 @@ pub fn Memory.restore_attempts(edit self) {
   if not @is_locked() { @latch = :open(0) }
 }
 
-// The starts are kept, since the repairs desk still needs them after a tenant has tried a reset.
-pub fn Memory.reset(edit self) { @latch = :open(0) }
+// The starts and the urgency are kept, since the repairs desk still needs them after a tenant has
+// tried a reset.
+pub fn Memory.reset(edit self) {
+  @was_leak_reset = @is_urgent()
+  @latch = :open(0)
+}

@@ -4,6 +4,8 @@ import ./log { tenths }
 import ./memory { Memory }
 import ./starts { Start }
 
+const reset_warning = "URGENT: it was reset after a possible gas leak, and hasn't heated since.\n"
+
 pub fn write(memory: Memory) -> Text {
   starts = memory.starts.newest_first()
   findings = diagnosis.diagnose(starts)
@@ -17,12 +19,13 @@ pub fn write(memory: Memory) -> Text {
 }
 
 fn status(memory: Memory) -> Text {
+  warning = if memory.is_urgent() { reset_warning } else { "" }
   match memory.latch {
-    :open(0) => "Ready to heat.\n"
+    :open(0) => if memory.is_urgent() { reset_warning } else { "Ready to heat.\n" }
     :open(failed) =>
-      "Not locked out, but {failed.with_noun("attempt has", "attempts have")} failed.\n"
+      "{warning}Not locked out, but {failed.with_noun("attempt has", "attempts have")} failed.\n"
     :locked(cause) if cause.may_be_leak() => "LOCKED OUT: {cause.symptom}.\nURGENT: gas may be passing a valve. Don't reset it before a visit.\n"
-    :locked(cause) => "LOCKED OUT: {cause.symptom}.\nThere's no heat until it's reset.\n"
+    :locked(cause) => "{warning}LOCKED OUT: {cause.symptom}.\nThere's no heat until it's reset.\n"
   }
 }
 

@@ -50,6 +50,18 @@ test "only a possible gas leak is urgent" {
     == (failure is :wont_vent | :inlet_leak | :wasnt_empty | :outlet_leak | :false_flame)
 }
 
+test "after a leak is reset, only another leak's lockout replaces the warning" {
+  failure = each(Failure.all)
+  var memory = Memory.new(), fresh = Memory.new()
+  memory.record_failure(sound, :outlet_leak, 3)
+  memory.reset()
+  allowed = each(1, 3)
+  memory.record_failure(sound, failure, allowed)
+  fresh.record_failure(sound, failure, allowed)
+  warning = if fresh.is_urgent() { "" } else { reset_warning }
+  expect status(memory) == warning + status(fresh)
+}
+
 // src/safety.stet proves when a memory is urgent.
 test "the note is urgent just when the memory is, and says so once" (memory: Memory) {
   expect write(memory).count("URGENT") == if memory.is_urgent() { 1 } else { 0 }

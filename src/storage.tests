@@ -51,3 +51,23 @@ test "a memory that the first version wrote still opens" {
   expect memory.starts.newest_first().map(start => start.failure)
     == [:false_flame, :cut_short, none]
 }
+
+test "an earlier version's memory is urgent only if it's locked out for a possible leak" {
+  // The inlet leaked in both, and the second was then reset.
+  (hex, is_urgent) = each(
+    (
+      "82c26d7cb4c1858ec079d6825ed1d8f40168886a2f6a313e37f65aa65dd798cc"
+        + "b858cb00c079d612e001e006e0e0e0e0e0e0e0e0f67c4c7a",
+      true,
+    ),
+    (
+      "82c26d7cb4c1971700825ed1d8f40168886a2f6a313e37f65aa65dd798ccb858"
+        + "cb00c079d612e001e006e0e0e0e0e0e0e0e030b99248",
+      false,
+    ),
+  )
+  var memory = decode(codec.from_hex(hex) else panic("it's hex"))
+  expect memory.is_locked() == is_urgent and memory.is_urgent() == is_urgent
+  memory.reset()
+  expect decode(encode(memory)).is_urgent() == is_urgent
+}
