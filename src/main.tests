@@ -667,3 +667,43 @@ test "a leak's note stays urgent through a reset, a power cut and failed starts"
     expect not run_command("notes flat").stdout.contains("URGENT")
   })
 }
+
+test "a dirty rod that misses the flame isn't blamed on the igniter" with scenarios {
+  with_tool(() => {
+    _ = play("{two_leaks}demand off\n{press_reset}wait 1\npower off\nwait 1m\npower on\nwait 1m")
+    outcome = play("fault rod_dirty\ndemand on\nwait 4m\n")
+    expect outcome.exit_code == 1
+    for line in [
+      "0:00:45.0  gas on\n0:00:48.0  attempt 1 of 3 failed",
+      "0:01:33.0  gas on\n0:01:36.0  attempt 2 of 3 failed",
+      "0:02:21.0  gas on\n0:02:24.0  LOCKED OUT",
+    ] {
+      expect outcome.stdout.contains("{line}: the flame current was too faint to trust\n")
+    }
+
+    stdout = """
+      URGENT: it was reset after a possible gas leak, and hasn't heated since.
+      LOCKED OUT: the flame current was too faint to trust.
+      There's no heat until it's reset.
+
+      Check first, in this order:
+      1. flame rod
+         - the flame current was too faint to trust
+      2. gas supply (check the meter and its credit)
+         - the flame current was too faint to trust
+
+      Worth a look:
+      1. inlet gas valve
+         - pressure rose between the shut valves
+
+      Starts, newest first (! marks a poor reading):
+           fan      air      gas    light    flame  leakage  result
+         1.8 s    0.6 s    0.4 s        -        -   0.0 µA  the flame current was too faint to trust (lockout)
+         1.8 s    0.6 s    0.4 s        -        -   0.0 µA  the flame current was too faint to trust
+         1.8 s    0.6 s    0.5 s        -        -   0.0 µA  the flame current was too faint to trust
+         1.8 s    0.6 s        -        -        -   0.0 µA  pressure rose between the shut valves (lockout)
+
+      """
+    expect run_command("notes flat") == CommandResult { exit_code: 1, stdout }
+  })
+}
