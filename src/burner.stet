@@ -47,6 +47,10 @@ pub fn Burner.tick(edit self, plant: Plant) -> Event? {
 
   claim if result == :failed(:false_flame) { plant.is_alight() or plant.has(:flame_circuit_stuck) }
 
+  // The burner is never said not to have lit if it did, or to have had a faint flame if it didn't.
+  claim if result == :failed(:no_flame) { not @burn.has_lit }
+  claim if result == :failed(:faint_flame) { @burn.has_lit }
+
   // A circuit that's stuck with the gas on leaves only the fan running, and locks out.
   claim if plant.has(:flame_circuit_stuck) and has_gas((old @controller).outputs()) {
     @controller.outputs() == Outputs { fan: true }
