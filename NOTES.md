@@ -2,7 +2,6 @@
 
 ## Open questions
 - **May a run without a stuck circuit change, where rule 2 needs it to?** Such runs were meant to keep their logs and timings, but in one case the two clash, and rule 2 was kept. A dirty or damp rod can miss a flame that lights during the trial. If that flame goes out, a photocell ends the trial within the set ticks, where it would have run its three seconds. The failure is named as if the trial had run its course. The photocell does nothing else, and no fault breaks it.
-- **Should the photocell help to name a failure?** With `fault rod_dirty`, it sees the flame that the rod misses, yet the note says that the burner didn't light, and puts the igniter before the rod.
 - **Should lowering `--attempts` below the failures so far lock out at once?** After three failures under `--attempts 5`, a run with `--attempts 1` still gets one ignition.
 
 ## Rules that must always hold
@@ -20,7 +19,7 @@
 - A start takes 3 s at rest, up to 5 s each for the fan and the air switch, 14 s for the valve tests, the purge, 0.5 s of spark, up to 3 s of gas and spark, and 3 s of unbroken flame without the spark.
 - The fan clears the flue for 10 s after every shutdown and every power-up. A flame may linger for the first 2 s. After that it's a false flame, and the fan runs on while it lasts.
 - A flame is at least 1 µA more forward than back, and at least twice as much. Otherwise 2 µA of reverse current is leakage, which stops a start.
-- A trial that ends with no current in the rod and no gas pressure is blamed on the gas, and not on the igniter.
+- A trial that ends with no current in the rod and no gas pressure is blamed on the gas, and not on the igniter. With pressure, its flame current was too faint if the photocell saw a flame at any time in it. Otherwise the burner didn't light, which doesn't name the rod.
 - Any failed start uses an attempt, even before ignition, and so does losing the flame, the air or the gas pressure during a burn.
 - From the tick after `fan on` until the shutdown, an air switch that's stuck closed fails the attempt on that tick. That comes after the failures that lock out at once, and before any other, or the demand ending. Only the air pressure switch explains it.
 - An ignition that's cut short uses an attempt, whether the power failed or the demand ended.

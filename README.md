@@ -20,7 +20,7 @@ Check first, in this order:
 1. igniter
    - the burner didn't light
    - lighting took 2.4 s, where at most 1.0 s is sound
-2. flame rod
+2. flue (look for a blockage or a draught)
    - the burner didn't light
 …
 Starts, newest first (! marks a poor reading):
@@ -82,6 +82,7 @@ With any faults at any times (src/airflow.stet, src/holds.stet and src/burner.st
 - That finds an inlet that leaks from the start of venting to the end of its test, if the supply stays at one level, at most 75% low, and the outlet isn't stuck shut. It finds an outlet that leaks alone throughout its test, if that begins with at least 4% of full pressure.
 - Both valves are switched off within the set ticks of the real flame going out, and within three seconds if it never lights.
 - Damp is never taken for a flame. The gas only stays on as the spark stops if the burner is really alight, and a false flame is always a real one or a stuck circuit.
+- A burner that lit is never reported as not lighting, and one that didn't is never reported as a faint flame.
 - A flame circuit that's stuck on a tick when both valves are open leaves only the fan running, and locks out with that as the cause.
 - A flame circuit that works never causes that failure or that lockout.
 

@@ -9,7 +9,7 @@ pub data Inputs {
   gas_switch: Bool = false,  // Closed by pressure in the space between the two valves.
   gas_pressure: Int = 0,     // A gauge on that space, in thousandths of a full supply.
   rod: Rod = Rod {},
-  photocell: Bool = false,  // Sees the flame's light. It can end a trial, but never proves a flame.
+  photocell: Bool = false,  // Sees the flame. It can end a trial and name its failure, but no more.
 
   // On every tick, the flame circuit is cut off from the rod for an instant. A circuit that works
   // then shows no current, whatever the flame or the damp is doing.

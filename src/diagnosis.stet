@@ -19,7 +19,7 @@ pub table Part  | title: Str {
   wiring        | "mains supply or thermostat"
 }
 
-// Each failure shares 100 points among the parts that can cause it.
+// Each failure shares up to 100 points among the parts that can cause it.
 fn suspects(failure: Failure) -> List<(Part, Int)> {
   match failure {
     :fan_wont_stop | :no_fan => [(:fan, 90), (:control_board, 10)]
@@ -34,7 +34,7 @@ fn suspects(failure: Failure) -> List<(Part, Int)> {
     :gas_lost => [(:gas_supply, 55), (:inlet_valve, 25), (:gas_switch, 20)]
     :false_flame => [(:control_board, 70), (:inlet_valve, 15), (:outlet_valve, 15)]
     :leakage => [(:rod_seal, 80), (:flame_rod, 20)]
-    :no_flame => [(:igniter, 45), (:flame_rod, 30), (:flue, 15), (:outlet_valve, 10)]
+    :no_flame => [(:igniter, 45), (:flue, 15), (:outlet_valve, 10)]
     :faint_flame => [(:flame_rod, 90), (:gas_supply, 10)]
     :flame_lost => [(:flue, 45), (:flame_rod, 35), (:outlet_valve, 20)]
     :cut_short => [(:wiring, 100)]

@@ -48,10 +48,10 @@ const sudden_faults: List<(Text, Part, Int, Int)> = [
   ("outlet_leak", :outlet_valve, 0, 0),
   ("outlet_stuck_shut", :outlet_valve, 0, 0),
   ("igniter_worn", :igniter, 0, 0),
-  ("rod_dirty", :flame_rod, 1, 0),
+  ("rod_dirty", :flame_rod, 0, 0),
   ("rod_damp", :rod_seal, 0, 0),
   ("flame_circuit_stuck", :control_board, 0, 0),
-  ("draught", :flue, 2, 1),
+  ("draught", :flue, 1, 0),
 ]
 
 test "the part that mends a sudden fault is always among the first three, and usually first" {
@@ -131,8 +131,13 @@ test "after any repair, the part for any new fault is still among its suspects" 
   }
 }
 
-test "each failure shares out all of its points" {
-  expect suspects(each(Failure.all)).sum(suspect => suspect.1) == 100
+test "each failure shares out all of its points, except a burner that didn't light" {
+  failure = each(Failure.all.filter(failure => failure != :no_flame))
+  expect suspects(failure).sum(suspect => suspect.1) == 100
+}
+
+test "a burner that didn't light doesn't name the rod" {
+  expect suspects(:no_flame) == [(:igniter, 45), (:flue, 15), (:outlet_valve, 10)]
 }
 
 test "whatever came before, the parts that can explain the latest failure come first" (

@@ -53,7 +53,7 @@ const causes: List<(Fault, Percent, Failure)> = [
   (:outlet_stuck_shut, 100, :wont_vent),
   (:igniter_worn, 100, :no_flame),
   (:rod_dirty, 90, :faint_flame),
-  (:rod_dirty, 100, :no_flame),
+  (:rod_dirty, 100, :faint_flame),
   (:rod_damp, 100, :leakage),
   (:flame_circuit_stuck, 100, :false_flame),
   (:draught, 100, :no_flame),

@@ -385,7 +385,7 @@ test "a flame that goes out isn't blamed on a circuit that works" with scenarios
 test "a flame that the rod can't see still shuts the valves when it goes out" with scenarios {
   with_tool(() => {
     (fault, symptom) = each(
-      ("rod_dirty", "the burner didn't light"),
+      ("rod_dirty", "the flame current was too faint to trust"),
       ("rod_damp", "current leaked both ways through the flame rod"),
     )
     outcome = play("demand on\nwait 45s\nfault {fault}\nwait 1s\nfault draught\nwait 5s\n")
@@ -411,7 +411,7 @@ test "a flame that the rod can't see, and that stays alight, gets the whole tria
       "gas on",
       """
         0:00:45.0  > fault rod_dirty
-        0:00:48.0  attempt 1 of 3 failed: the burner didn't light
+        0:00:48.0  attempt 1 of 3 failed: the flame current was too faint to trust
         """,
     )
   })

@@ -158,10 +158,12 @@ fn Situation.hold(self, is_right: Bool, length: Ticks, next: Phase, failure: Fai
   if not is_right { :abort(failure) } else if @ticks < length { :stay } else { :go(next) }
 }
 
-// Names a missing flame by what the rod shows in its place, or else by a lack of gas.
+// Names a missing flame by what the rod shows in its place, or else by a lack of gas, or else by
+// whether the photocell saw the burner light.
 fn Situation.flame_failure(self) -> Failure {
   if @signal == :leakage { return :leakage }
   if @signal == :faint { return :faint_flame }
   if @phase != :trial { return :flame_lost }
-  if @inputs.gas_switch { :no_flame } else { :no_gas }
+  if not @inputs.gas_switch { return :no_gas }
+  if @last_glow is none { :no_flame } else { :faint_flame }
 }

@@ -113,6 +113,17 @@ test "a trial that ends dark and without pressure had no gas" {
   expect verdict_of(:trial, 30, blowing) == :abort(:no_gas)
 }
 
+test "a flame that only the photocell saw was too faint, unless there's damp or no gas" {
+  (inputs, signal, failure) = each(
+    (pressed, Signal.dark, Failure.faint_flame),
+    (pressed, Signal.leakage, Failure.leakage),
+    (blowing, Signal.dark, Failure.no_gas),
+  )
+  (ticks, last_glow) = each((u32(12), u32(4)), (u32(30), u32(30)))
+  situation = Situation { phase: :trial, ticks, dark_ticks: ticks, inputs, signal, last_glow }
+  expect situation.verdict(Settings {}) == :abort(failure)
+}
+
 test "a flame may flicker only once it has settled" {
   phase = each(Phase.burning, Phase.steady)
   expect verdict_of(:settle, 9, pressed, dark_ticks: 1) == :abort(:flame_lost)
