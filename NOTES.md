@@ -1,8 +1,7 @@
 # Notes
 
 ## Open questions
-- **May a run without a stuck circuit change, where rule 2 needs it to?** Such runs were meant to keep their logs and timings, but in one case the two clash, and rule 2 was kept. A dirty or damp rod can miss a flame that lights during the trial. If that flame goes out, a photocell ends the trial within the set ticks, where it would have run its three seconds. The failure is named as if the trial had run its course. The photocell does nothing else, and no fault breaks it.
-- **Should lowering `--attempts` below the failures so far lock out at once?** After three failures under `--attempts 5`, a run with `--attempts 1` still gets one ignition.
+None.
 
 ## Rules that must always hold
 1. Whatever faults a script gives, and whenever, the spark and the burner's gas follow a full purge with real airflow, and stop when it does.
@@ -19,6 +18,7 @@
 - A start takes 3 s at rest, up to 5 s each for the fan and the air switch, 14 s for the valve tests, the purge, 0.5 s of spark, up to 3 s of gas and spark, and 3 s of unbroken flame without the spark.
 - The fan clears the flue for 10 s after every shutdown and every power-up. A flame may linger for the first 2 s. After that it's a false flame, and the fan runs on while it lasts.
 - A flame is at least 1 µA more forward than back, and at least twice as much. Otherwise 2 µA of reverse current is leakage, which stops a start.
+- A dirty or damp rod can miss a flame that lights during the trial. If that flame goes out, the photocell ends the trial within the set ticks, and the failure is named as if the trial had run its course. The photocell never proves a flame.
 - A trial that ends with no current in the rod and no gas pressure is blamed on the gas, and not on the igniter. With pressure, its flame current was too faint if the photocell saw a flame at any time in it. Otherwise the burner didn't light, which doesn't name the rod.
 - Any failed start uses an attempt, even before ignition, and so does losing the flame, the air or the gas pressure during a burn.
 - From the tick after `fan on` until the shutdown, an air switch that's stuck closed fails the attempt on that tick. That comes after the failures that lock out at once, and before any other, or the demand ending. Only the air pressure switch explains it.
@@ -30,10 +30,10 @@
 - A flame circuit that's stuck on a tick when both valves are open locks out at once, and leaves only the fan running. That comes before any other failure on the tick, and before the demand ending. The start is recorded once, with its readings from before that tick. The note isn't urgent, and only the control board explains it.
 - While that lockout lasts, even after a power cut, the stuck circuit adds no lockout or start, and the fan runs on until it's mended. As with a false flame, the fan doesn't start again if it comes back.
 - At any other time, a stuck circuit is judged by the current that it shows. That's a false flame, or leakage if the rod is also very damp.
-- Lowering `--attempts` below the failures so far locks out at the next failure. Raising it never ends a lockout.
+- Lowering `--attempts` below the failures so far locks out only at the next failure. Raising it never ends a lockout.
 - A press of the reset button has to begin during the lockout. A reset keeps the starts.
 - A note is urgent from a lockout for a possible leak or a false flame until a later start logs `flame proven: heating`. Unless it's locked out for such a cause, its first line then says that it was reset. That replaces `Ready to heat.`, and stands directly above any other heading. An earlier version's memory is urgent only if it's locked out for such a cause.
-- A memory file that's damaged is a lockout, and its starts and its urgency are lost. A folder with no memory file is a new boiler. Only `run` makes a missing folder.
+- A memory file that's damaged is a lockout, and its starts and its urgency are lost. An earlier version takes any file that this one saves for damaged. A folder with no memory file is a new boiler. Only `run` makes a missing folder.
 - A command waits while another is running the same boiler.
 - A script with a mistake isn't run at all.
 - The note lists every part that can explain the latest failure, and older failures and poor readings set their order. Older failures fade with each good start. Only the latest reading of each kind counts.

@@ -66,19 +66,19 @@ These hold with power cuts between any two ticks, and any options in each run (s
 - Gas reaches the burner only once both valves have passed in that start. The space between them is vented for three seconds through the outlet alone and stays empty for four, and it's filled for three through the inlet alone and holds for four.
 - Neither the spark nor the burner's gas begins without a full, unbroken purge after those tests. Its airflow was shown by two sensors that were both off before the fan started.
 - Both valves shut within the set ticks of the rod losing the flame, and within three seconds if it never shows one. They shut on the tick that the airflow is lost.
-- A possible gas leak locks out on the tick that it shows. That's pressure that stays after venting, rises during the inlet's test, comes within 0.3 seconds of opening the inlet, or falls at any time between filling and the burner's gas.
+- A possible gas leak locks out on the tick that the pressure switch shows it. That's pressure that stays after venting, rises during the inlet's test, comes within 0.3 seconds of opening the inlet, or falls at any time between filling and the burner's gas.
 - A flame with the gas off locks out on that tick, except in the two seconds after a shutdown or a power-up. A reset lifts that lockout for just one tick while the flame lasts.
 - An ignition that reaches its run's `--attempts` is the last, whatever a later run allows, unless a flame lasts three seconds without the spark or the button is deliberately pressed. Once it begins, a power cut leaves a lockout. A run that lowers `--attempts` below the failures so far still gets that one ignition.
 - Short of a reset, attempts come back only a minute after a flame is proven, or when the demand ends a proven burn, even one whose flame has only just gone out. A power cut gives none back.
 - A locked-out boiler has no gas and no spark. Only a deliberate press ends the lockout, and a power cut doesn't. One that begins during the lockout always does, unless there's a false flame.
-- The memory is marked urgent by a lockout for a possible leak or a false flame, and by nothing else. It stays so through resets, power cuts and failed starts, and is cleared just when a flame is proven, after three seconds without the spark.
+- The memory is marked urgent by a lockout for a possible leak or a false flame, and by nothing else. It stays so through resets, power cuts and failed starts, and is cleared just when a flame is proven, after three seconds without the spark. Damage to the memory's file loses the mark.
 - Each of the controller's ticks finishes, without a panic.
 
 ### Of the simulated boiler itself
 With any faults at any times (src/airflow.stet, src/holds.stet and src/burner.stet). No fault breaks the two self-checks, the gauge or the photocell, and the proofs rest on that.
 - The spark and the burner's gas follow a full purge with real airflow, and stop when it does. Real airflow is at least 60% of a sound boiler's air pressure.
 - An air switch that's stuck closed stops the start on that tick, from the tick after `fan on` until the shutdown. One that works is never reported as stuck, then or at rest.
-- Any rise in the real pressure over the inlet's test locks out, and so does any fall over the outlet's. Valves that don't leak never fail those comparisons.
+- If a valve's test reaches its last tick, any rise in the real pressure over the inlet's locks out, and so does any fall over the outlet's. Valves that don't leak never fail those comparisons.
 - That finds an inlet that leaks from the start of venting to the end of its test, if the supply stays at one level, at most 75% low, and the outlet isn't stuck shut. It finds an outlet that leaks alone throughout its test, if that begins with at least 4% of full pressure.
 - Both valves are switched off within the set ticks of the real flame going out, and within three seconds if it never lights.
 - Damp is never taken for a flame. The gas only stays on as the spark stops if the burner is really alight, and a false flame is always a real one or a stuck circuit.
@@ -86,7 +86,7 @@ With any faults at any times (src/airflow.stet, src/holds.stet and src/burner.st
 - A flame circuit that's stuck on a tick when both valves are open leaves only the fan running, and locks out with that as the cause.
 - A flame circuit that works never causes that failure or that lockout.
 
-Of the pressure switch alone, with most faults (src/leaks.stet):
+With gas faults that stay as they are (src/leaks.stet):
 - There's no spark and the burner gets no gas if a valve leaks or the gas switch is stuck, unless the inlet leaks while the supply is low. That's for a start in which none of those faults comes or goes once the fan is on.
 - In such a start, a low supply never hides a leaking outlet, even if both valves leak. The supply has to stay at one level, and the inlet mustn't be stuck shut.
 
@@ -117,4 +117,4 @@ It's also proved that:
 
 The ranges of the options are checked at run time, as the command line is read.
 
-NOTES.md has the open questions and the smaller rules.
+NOTES.md has the smaller rules.
