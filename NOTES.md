@@ -13,6 +13,9 @@ None.
 7. A flame circuit or an air switch that works is never reported as stuck.
 8. Valves that don't leak never fail the gauge's comparisons.
 9. Unless the memory is damaged, an urgent note stays urgent until the boiler has heated again.
+10. Recording a visit never changes what the boiler does, or its attempts, lockout, starts or urgency.
+11. Whatever is recorded, the note lists every part that can explain the latest start's failure, and an untried one never comes after a tried one there.
+12. The desk's list has every folder that it was given, and no urgent boiler is below one that isn't.
 
 ## Other rules
 - A start takes 3 s at rest, up to 5 s each for the fan and the air switch, 14 s for the valve tests, the purge, 0.5 s of spark, up to 3 s of gas and spark, and 3 s of unbroken flame without the spark.
@@ -33,7 +36,12 @@ None.
 - Lowering `--attempts` below the failures so far locks out only at the next failure. Raising it never ends a lockout.
 - A press of the reset button has to begin during the lockout. A reset keeps the starts.
 - A note is urgent from a lockout for a possible leak or a false flame until a later start logs `flame proven: heating`. Unless it's locked out for such a cause, its first line then says that it was reset. That replaces `Ready to heat.`, and stands directly above any other heading. An earlier version's memory is urgent only if it's locked out for such a cause.
-- A memory file that's damaged is a lockout, and its starts and its urgency are lost. An earlier version takes any file that this one saves for damaged. A folder with no memory file is a new boiler. Only `run` makes a missing folder.
+- A memory file that's damaged is a lockout, and its starts, its urgency and its records of visits are lost. Recording a visit then keeps that lockout. An earlier version's memory has no records. An earlier version takes any file that this one saves for damaged. A folder with no memory file is a new boiler. Only `run` makes a missing folder.
 - A command waits while another is running the same boiler.
 - A script with a mistake isn't run at all.
 - The note lists every part that can explain the latest failure, and older failures and poor readings set their order. Older failures fade with each good start. Only the latest reading of each kind counts.
+- Each part has at most one record of a visit. A new one replaces the old, begins afresh and is the newest. Forgetting a part that has no record still prints `Forgotten.`
+- A start is a row of the note's table, and a good one shows `heated`. So a burn that ends in a failure isn't good, and a false flame in standby is a failed start. A record ends at the eighth good start after it, and outlasts resets, power cuts and any number of failed starts.
+- A part is tried if it's recorded as sound, or if it was mended and there have been starts since, none of them good. A good start still counts once it has left the table.
+- Records don't change how parts are ranked. Afterwards, tried parts move to the end of `Check first`, in the order that they had, and gain the clue `already tried`. A recorded part leaves `Worth a look` unless one of its clues comes from a start after its record, and then it keeps them all.
+- `desk` has a line for each argument, even one that's repeated. An empty one, or `-`, is `unreadable`, since `notes` refuses it. It waits for one folder at a time.
