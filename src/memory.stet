@@ -1,7 +1,9 @@
-// What the controller keeps through a power cut: the failed attempts, the lockout, the starts, and
-// whether a possible leak is still to be cleared.
+// What the controller keeps through a power cut: the failed attempts, the lockout, the starts,
+// whether a possible leak is still to be cleared, and the desk's records of visits.
 import bytes { Bytes }
+import ./diagnosis { Part }
 import ./starts { Failure, Ring, Start }
+import ./visits { Outcome, Visits }
 
 const max_attempts = 5
 
@@ -14,6 +16,7 @@ pub type Memory {
   pub readonly latch: Latch,
   pub readonly starts: Ring,
   was_leak_reset: Bool = false,  // A possible leak was reset, and the boiler hasn't heated since.
+  pub readonly visits: Visits = Visits.new(),
 }
 
 pub Memory is Bytes { is_saved = true }
@@ -35,7 +38,7 @@ pub fn Memory.is_urgent(self) -> Bool {
 // A start that gets as far as a proven flame has passed both valves' tests.
 pub fn Memory.clear_leak(edit self) { @was_leak_reset = false }
 
-pub fn Memory.record_success(edit self, start: Start) { @starts.push(start) }
+pub fn Memory.record_success(edit self, start: Start) { @add_start(start) }
 
 // Uses up an attempt, and locks out if it was the last or the failure is dangerous.
 pub fn Memory.record_failure(edit self, start: Start, failure: Failure, allowed: Attempts) {
@@ -44,7 +47,16 @@ pub fn Memory.record_failure(edit self, start: Start, failure: Failure, allowed:
     else => :locked(failure)
   }
 
-  @starts.push(Start { ..start, failure, locked_out: @is_locked() })
+  @add_start(Start { ..start, failure, locked_out: @is_locked() })
+}
+
+fn Memory.add_start(edit self, start: Start) {
+  @starts.push(start)
+  @visits.count_start(is_good: start.failure is none)
+}
+
+pub fn Memory.record_visit(edit self, part: Part, outcome: Outcome?) {
+  @visits.record(part, outcome)
 }
 
 // Gives the attempts back after a good burn. It can't end a lockout.

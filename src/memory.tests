@@ -39,3 +39,14 @@ test "lowering the allowance below the failures so far locks out at the next one
   memory.record_failure(Start {}, :no_flame, 2)
   expect memory.is_locked()
 }
+
+test "a record counts the starts after it, and outlasts a reset" {
+  var memory = Memory.new()
+  memory.record_success(Start {})
+  memory.record_visit(:flue, :mended)
+  memory.record_failure(Start {}, :no_air, 1)
+  memory.reset()
+  memory.record_success(Start {})
+  expect memory.visits.newest_first()
+    == [visits.Visit { part: :flue, outcome: :mended, recent_starts: 2, good_starts: 1 }]
+}

@@ -71,3 +71,12 @@ test "an earlier version's memory is urgent only if it's locked out for a possib
   memory.reset()
   expect decode(encode(memory)).is_urgent() == is_urgent
 }
+
+test "a memory from before visits were recorded opens with none" {
+  // The inlet leaked, and it was then reset.
+  hex = "83c26d38a67cb4c197170001825ed1d8f40168886a2f6a313e37f65aa65dd798"
+    + "ccb858cb00c079d612e001e006e0e0e0e0e0e0e0e078177ae7"
+  memory = decode(codec.from_hex(hex) else panic("it's hex"))
+  expect memory.latch == :open(0) and memory.is_urgent()
+  expect memory.visits.newest_first().is_empty()
+}

@@ -1,0 +1,48 @@
+// What the repairs desk has recorded of each part, and how the boiler has started since.
+import bytes { Bytes }
+import ./diagnosis { Part }
+import ./starts { ring_size }
+
+const max_good_starts = 8  // A record ends at this many.
+
+pub type Outcome = mended | sound
+
+type RecentStarts = Int where 0 <= it <= ring_size
+type GoodStarts = Int where 0 <= it < max_good_starts
+
+pub data Visit {
+  part: Part,
+  outcome: Outcome,
+  recent_starts: RecentStarts = 0,  // How many of the starts in the ring came after it.
+  good_starts: GoodStarts = 0,      // All the good ones since, even those that have left the ring.
+}
+
+fn Visit.after_start(self, is_good: Bool) -> Visit? {
+  good_starts = try GoodStarts.of(@good_starts + if is_good { 1 } else { 0 })
+  Visit { ..self, recent_starts: min(@recent_starts + 1, ring_size), good_starts }
+}
+
+const part_count = Part.all.size
+
+// The newest comes first, and one that has ended leaves a gap. It's an array since the controller
+// counts starts, and has no heap.
+pub type Visits { slots: [Visit?; part_count] = [none; part_count] }
+
+pub Visits is Bytes
+
+pub fn Visits.new() -> Visits { Visits {} }
+
+pub fn Visits.newest_first(self) -> List<Visit> { @slots.filter_map(slot => slot) }
+
+// Replaces any record of the part. With no outcome, it only forgets that one.
+pub fn Visits.record(edit self, part: Part, outcome: Outcome?) {
+  var kept = @newest_first().filter(visit => visit.part != part)
+  if outcome is some(found) { kept.insert(0, Visit { part, outcome: found }) }
+  for index in 0..part_count { @slots[index] = kept.get(index) }
+}
+
+pub fn Visits.count_start(edit self, is_good: Bool) {
+  for edit slot in @slots {
+    if slot is some(visit) { slot = visit.after_start(is_good) }
+  }
+}
