@@ -1,8 +1,10 @@
 // Connects the controller to the board and to the memory that outlasts a power cut.
 import ./board { Board, Outputs }
 import ./controller { Controller, Event }
+import ./diagnosis { Part }
 import ./memory { Memory }
 import ./sequence { Settings }
+import ./visits { Outcome }
 
 pub port Eeprom {
   load() readonly -> Memory
@@ -91,14 +93,32 @@ pub fn tick(edit controller: Controller) -> Event? {
 }
 
 fn store(edit controller: Controller) {
-  reason = match Eeprom.store(controller.saved()) {
-    :done => return
-    :failed(reason) => reason
-    :timed_out | :canceled | :malformed => "it didn't answer"
-  }
+  reason = failure_reason(Eeprom.store(controller.saved())) else return
 
   // Starting over means that no later tick can go on with an attempt that isn't on record.
   Board.drive(Outputs {})
   controller = Controller.power_up(controller.settings, controller.saved())
   fail NotStored { reason }
+}
+
+// Changes a part's record while no controller is running. With no outcome, it forgets the record.
+pub fn record_visit(part: Part, outcome: Outcome?) {
+  // It stores nothing but the memory that was there, with its records changed.
+  claim before Eeprom.store(stored) {
+    last Eeprom.load() returned loaded and stored.without_visits() == loaded.without_visits()
+  }
+
+  claim succeeds == (last Eeprom.store(_) returned :done)
+
+  var memory = Eeprom.load()
+  memory.record_visit(part, outcome)
+  if failure_reason(Eeprom.store(memory)) is some(reason) { fail NotStored { reason } }
+}
+
+fn failure_reason(answer: Eeprom.store) -> Text? {
+  match answer {
+    :done => none
+    :failed(reason) => reason
+    :timed_out | :canceled | :malformed => "it didn't answer"
+  }
 }

@@ -6,6 +6,7 @@ import ./bench
 import ./board { Board }
 import ./button { min_press_ticks }
 import ./controller { Controller }
+import ./diagnosis { Part }
 import ./driver { Eeprom, NotStored }
 import ./log
 import ./memory { Memory }
@@ -14,13 +15,14 @@ import ./plant { Fault }
 import ./script { BadLine, Step }
 import ./sequence { Settings }
 import ./storage { Storage }
+import ./visits { Outcome }
 
 // The safety claims are about the driver's ticks, so nothing else may step the controller, work the
-// board or change the memory.
+// board or change the memory. Recording a visit claims to change only the records.
 claim never uses Controller.tick except [driver.tick]
 claim never uses Controller.power_up except [driver.power_up, driver.tick]
 claim never uses Board except [driver.power_up, driver.tick]
-claim never uses Eeprom.store except [driver.tick]
+claim never uses Eeprom.store except [driver.tick, driver.record_visit]
 claim never uses driver.tick except [bench.run_tick]
 
 claim never uses files except [
@@ -36,9 +38,12 @@ type Command =
   | run(folder: cli.File, script: cli.FileOrDash, Settings)  // run a boiler through a script
   | notes(folder: cli.File)  // print the note for the repairs desk
   | reset(folder: cli.File)  // press the reset button, to end a lockout
+  | record(folder: cli.File, part: Text, result: ResultWord)  // record a visit to a part
   | faults  // list the faults for a script
 
 Command is cli.Cli
+
+type ResultWord = mended | sound | forget
 
 fn run(folder: Path, script_path: Path?, settings: Settings) -> u8 {
   // The whole script is read first, so that a mistake in it leaves the boiler as it was.
@@ -71,6 +76,28 @@ fn reset(folder: Path) -> u8 {
   exit_code(eeprom.memory)
 }
 
+fn record(folder: Path, part_name: Str, word: ResultWord) -> u8 {
+  // std/cli would spell the names with dashes, unlike the note and the desk's list.
+  part = Part.from_name(part_name)
+    else return report(2, "PART has to be one of {Part.all.map(known => known.name).join(", ")}")
+
+  outcome: Outcome? = match word {
+    :mended => :mended
+    :sound => :sound
+    :forget => none
+  }
+
+  var eeprom = Storage.open(folder)
+  with Eeprom = edit eeprom {
+    driver.record_visit(part, outcome) catch error {
+      return report(3, "the memory can't be stored: {error.reason}")
+    }
+  }
+
+  Console.print(if outcome is none { "Forgotten." } else { "Recorded." })
+  exit_code(eeprom.memory)
+}
+
 fn list_faults() -> u8 {
   for fault in Fault.all {
     Console.print(if fault.has_degrees { "{fault.name} [N%]" } else { fault.name })
@@ -92,6 +119,7 @@ fn perform(command: Command) -> u8 {
     :run(folder, script_file, settings) => run(folder.path(), script_file.path(), settings)
     :notes(folder) => print_notes(folder.path())
     :reset(folder) => reset(folder.path())
+    :record(folder, part, word) => record(folder.path(), part, word)
     :faults => list_faults()
   }
 }

@@ -1,6 +1,7 @@
 // These tests run the real main on a simulated machine.
 import server/scenarios {
-  CommandResult, check_all_or_nothing, check_concurrent, read_file, run_command, write_file,
+  CommandResult, check_all_or_nothing, check_concurrent, read_file, read_file_bytes, run_command,
+  write_file,
 }
 
 const dead_igniter = "fault igniter_worn\ndemand on\nwait 3m\n"
@@ -136,7 +137,8 @@ test "a damaged memory is a lockout, and is left as it was" with scenarios {
 test "a memory that can't be read isn't taken for a new boiler" with scenarios {
   with_tool(() => {
     write_file("flat/memory/stray", "")
-    outcome = run_command(each("run flat heat", "notes flat", "reset flat"))
+    outcome =
+      run_command(each("run flat heat", "notes flat", "reset flat", "record flat fan sound"))
     expect outcome.exit_code == 2 and outcome.stdout == ""
   })
 }
@@ -705,5 +707,85 @@ test "a dirty rod that misses the flame isn't blamed on the igniter" with scenar
 
       """
     expect run_command("notes flat") == CommandResult { exit_code: 1, stdout }
+  })
+}
+
+const part_names = "fan air_switch flue gas_supply gas_switch inlet_valve outlet_valve igniter "
+  + "flame_rod rod_seal control_board wiring"
+
+test "any part can be recorded and forgotten, and a lockout stays" with scenarios {
+  with_tool(() => {
+    exit_code = run_command("run flat {each("heat", "dead")}").exit_code
+    unvisited = read_file_bytes("flat/memory")
+    for part in part_names.words() {
+      for word in ["mended", "sound"] {
+        expect run_command("record flat {part} {word}")
+          == CommandResult { exit_code, stdout: "Recorded.\n" }
+        expect read_file_bytes("flat/memory") != unvisited
+      }
+
+      for _ in 0..2 {
+        expect run_command("record flat {part} forget")
+          == CommandResult { exit_code, stdout: "Forgotten.\n" }
+        expect read_file_bytes("flat/memory") == unvisited
+      }
+    }
+  })
+}
+
+test "a wrong word or a missing folder records nothing" with scenarios {
+  with_tool(() => {
+    _ = run_command("run flat dead")
+    unvisited = read_file_bytes("flat/memory")
+    for words in [
+      "flat pump mended",
+      "flat air-switch mended",
+      "flat Fan sound",
+      "flat '' sound",
+      "flat fan fixed",
+      "flat fan",
+      "flat fan sound sound",
+      "falt fan sound",
+      "falt fan forget",
+    ] {
+      outcome = run_command("record {words}")
+      expect outcome.exit_code == 2 and outcome.stdout == "" and outcome.stderr != ""
+    }
+
+    expect read_file_bytes("flat/memory") == unvisited
+    expect run_command("notes falt").exit_code == 2
+  })
+}
+
+test "a record that can't be stored says so" with scenarios {
+  with_tool(() => {
+    _ = run_command("run flat dead")
+    scenarios.set_disk_fault(:full)
+    outcome = run_command("record flat igniter mended")
+    expect outcome.exit_code == 3 and outcome.stdout == ""
+    expect outcome.stderr.starts_with("boiler: the memory can't be stored: ")
+  })
+}
+
+test "recording a visit doesn't end a damaged memory's lockout" with scenarios {
+  with_tool(() => {
+    write_file("flat/memory", "rubbish")
+    expect run_command("record flat control_board {each("mended", "forget")}").exit_code == 1
+    outcome = run_command("run flat heat")
+    expect outcome.exit_code == 1 and outcome.stdout.contains("memory was damaged")
+  })
+}
+
+test "whatever fails, a visit is recorded completely or not at all" with scenarios {
+  with_tool(() => {
+    _ = run_command("run flat heat")
+    check_all_or_nothing("record flat igniter mended", reads: ["notes flat"])
+  })
+}
+
+test "a visit that's recorded during another command loses nothing of either" with scenarios {
+  with_tool(() => {
+    _ = play("")
+    check_concurrent("record flat igniter mended", each("run flat dead", "record flat fan sound"))
   })
 }

@@ -55,6 +55,9 @@ fn Memory.add_start(edit self, start: Start) {
   @visits.count_start(is_good: start.failure is none)
 }
 
+pub spec fn Memory.without_visits(self) -> Memory { Memory { ..self, visits: Visits.new() } }
+
+// With no outcome, it forgets the part's record.
 pub fn Memory.record_visit(edit self, part: Part, outcome: Outcome?) {
   @visits.record(part, outcome)
 }
