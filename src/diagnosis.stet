@@ -79,6 +79,15 @@ pub fn Finding.explains_latest(self, newest_first: [Start]) -> Bool {
   latest.failure is some(failure) and @clues.has(:failure(failure))
 }
 
+// A clue comes from the latest start that has its failure, or that has its kind of reading. So this
+// needs all of the starts since some moment.
+pub fn Clue.comes_from(self, latest_starts: [Start]) -> Bool {
+  match self {
+    :failure(failure) => latest_starts.any(start => start.failure == failure)
+    :reading(measure, _) => latest_starts.any(start => measure.of_start(start) is not none)
+  }
+}
+
 type Tally { findings: Map<Part, Finding> = Map() }
 
 fn Tally.add(edit self, part: Part, points: Int, clue: Clue) {

@@ -789,3 +789,164 @@ test "a visit that's recorded during another command loses nothing of either" wi
     check_concurrent("record flat igniter mended", each("run flat dead", "record flat fan sound"))
   })
 }
+
+// The flue is blocked, and the air switch is replaced in vain.
+fn try_air_switch() {
+  first_log = """
+    0:00:00.0  powered up: clearing the flue
+    0:00:00.0  > fault flue_blocked
+    0:00:00.0  > demand on
+    0:00:10.0  standing by
+    0:00:10.1  checking that the sensors are at rest
+    0:00:13.1  fan on
+    0:00:14.9  fan up to speed
+    0:00:19.9  LOCKED OUT: the fan ran, but the air switch didn't close
+    0:00:29.9  waiting for a reset
+
+    """
+  expect play("fault flue_blocked\ndemand on\nwait 1m\n", "--attempts 1")
+    == CommandResult { exit_code: 1, stdout: first_log }
+  expect run_command("record flat air_switch mended")
+    == CommandResult { exit_code: 1, stdout: "Recorded.\n" }
+
+  second_log = """
+    0:00:00.0  powered up LOCKED OUT: the fan ran, but the air switch didn't close
+    0:00:00.0  > fault flue_blocked
+    0:00:10.0  waiting for a reset
+    0:00:20.0  > button down
+    0:00:23.0  > button up
+    0:00:23.0  > demand on
+    0:00:23.1  reset
+    0:00:23.2  checking that the sensors are at rest
+    0:00:26.2  fan on
+    0:00:28.0  fan up to speed
+    0:00:33.0  attempt 1 of 3 failed: the fan ran, but the air switch didn't close
+
+    """
+  steps = "fault flue_blocked\nwait 20s\nbutton down\nwait 3s\nbutton up\ndemand on\nwait 15s\n"
+  expect play(steps) == CommandResult { stdout: second_log }
+}
+
+test "once the air switch has been tried, the note sends for the flue" with scenarios {
+  with_tool(() => {
+    try_air_switch()
+    stdout = """
+      Not locked out, but 1 attempt has failed.
+
+      Check first, in this order:
+      1. flue (look for a blockage or a draught)
+         - the fan ran, but the air switch didn't close
+      2. air pressure switch
+         - the fan ran, but the air switch didn't close
+         - already tried
+
+      Visits, newest first:
+      - air_switch: mended, but still failing
+
+      Starts, newest first (! marks a poor reading):
+           fan      air      gas    light    flame  leakage  result
+         1.8 s        -        -        -        -   0.0 µA  the fan ran, but the air switch didn't close
+         1.8 s        -        -        -        -   0.0 µA  the fan ran, but the air switch didn't close (lockout)
+
+      """
+    expect run_command("notes flat") == CommandResult { stdout }
+  })
+}
+
+// The inlet leaks in the folder `leak`, and is mended.
+fn mend_leak() {
+  stdout = """
+    0:00:00.0  powered up: clearing the flue
+    0:00:00.0  > fault igniter_worn 50%
+    0:00:00.0  > demand on
+    0:00:10.0  standing by
+    0:00:10.1  checking that the sensors are at rest
+    0:00:13.1  fan on
+    0:00:14.9  fan up to speed
+    0:00:15.5  airflow proven: outlet valve open, to vent
+    0:00:18.5  testing the inlet valve
+    0:00:22.5  inlet valve open, to fill
+    0:00:25.5  testing the outlet valve
+    0:00:29.5  both valves hold: purging
+    0:00:44.5  igniter on
+    0:00:45.0  gas on
+    0:00:47.4  flame seen: igniter off
+    0:00:50.4  flame proven: heating
+    0:01:00.0  > demand off
+    0:01:00.0  > fault inlet_leak
+    0:01:00.1  valves shut: clearing the flue
+    0:01:10.1  standing by
+    0:01:20.0  > demand on
+    0:01:20.1  checking that the sensors are at rest
+    0:01:23.1  fan on
+    0:01:24.9  fan up to speed
+    0:01:25.5  airflow proven: outlet valve open, to vent
+    0:01:28.5  testing the inlet valve
+    0:01:29.1  LOCKED OUT: pressure rose between the shut valves
+    0:01:39.1  waiting for a reset
+
+    """
+  input = "fault igniter_worn 50%\ndemand on\nwait 1m\ndemand off\n"
+    + "fault inlet_leak\nwait 20s\ndemand on\nwait 1m\n"
+  expect run_command("run leak -", input) == CommandResult { exit_code: 1, stdout }
+  expect run_command("record leak inlet_valve mended")
+    == CommandResult { exit_code: 1, stdout: "Recorded.\n" }
+}
+
+test "a mended leak stays urgent and locked out" with scenarios {
+  with_tool(() => {
+    mend_leak()
+    stdout = """
+      LOCKED OUT: pressure rose between the shut valves.
+      URGENT: gas may be passing a valve. Don't reset it before a visit.
+
+      Check first, in this order:
+      1. inlet gas valve
+         - pressure rose between the shut valves
+      2. gas pressure switch
+         - pressure rose between the shut valves
+
+      Worth a look:
+      1. igniter
+         - lighting took 2.4 s, where at most 1.0 s is sound
+
+      Visits, newest first:
+      - inlet_valve: mended, no start since
+
+      Starts, newest first (! marks a poor reading):
+           fan      air      gas    light    flame  leakage  result
+         1.8 s    0.6 s        -        -        -   0.0 µA  pressure rose between the shut valves (lockout)
+         1.8 s    0.6 s    0.5 s    2.4 s!  4.8 µA   0.0 µA  heated
+
+      """
+    expect run_command("notes leak") == CommandResult { exit_code: 1, stdout }
+  })
+}
+
+test "a record counts each start once, however the start ends" with scenarios {
+  with_tool(() => {
+    _ = play("")
+    _ = run_command("record flat flue mended")
+
+    // The flame is proven and then lost, so the start's row doesn't show `heated`.
+    _ = play("demand on\nwait 2m\nfault draught\nwait 5s")
+    expect run_command("notes flat").stdout.contains("- flue: mended, but still failing\n")
+
+    ending = each("demand off\nwait 20s\ndemand on\n", "power off\npower on\n")
+    _ = play("demand on\n" + "wait 2m\n{ending}".repeat(7))
+    expect run_command("notes flat").stdout.contains("- flue: mended, and has heated\n")
+
+    _ = run_command("run flat heat")
+    expect not run_command("notes flat").stdout.contains("Visits")
+  })
+}
+
+test "a damaged memory loses its records" with scenarios {
+  with_tool(() => {
+    _ = play("")
+    _ = run_command("record flat flue sound")
+    contents = read_file_bytes("flat/memory") else panic("it was just saved")
+    write_file("flat/memory", contents[1..])
+    expect not run_command("notes flat").stdout.contains("Visits")
+  })
+}

@@ -1,19 +1,24 @@
 // Writes the note that the repairs desk reads.
-import ./diagnosis { Clue, Finding, Measure }
+import ./advice
+import ./diagnosis { Clue, Finding, Measure, Part }
 import ./log { tenths }
 import ./memory { Memory }
 import ./starts { Start }
+import ./visits { Visit }
 
 const reset_warning = "URGENT: it was reset after a possible gas leak, and hasn't heated since.\n"
 
 pub fn write(memory: Memory) -> Text {
-  starts = memory.starts.newest_first()
-  findings = diagnosis.diagnose(starts)
   sections = [
     status(memory),
-    parts("Check first, in this order:", findings.filter(found => found.explains_latest(starts))),
-    parts("Worth a look:", findings.filter(found => not found.explains_latest(starts))),
-    timings(starts),
+    parts(
+      "Check first, in this order:",
+      advice.check_first(memory),
+      part => memory.visits.is_tried(part),
+    ),
+    parts("Worth a look:", advice.worth_a_look(memory), _ => false),
+    records(memory.visits.newest_first()),
+    timings(memory.starts.newest_first()),
   ]
   sections.filter(section => not section.is_empty()).join("\n")
 }
@@ -29,12 +34,13 @@ fn status(memory: Memory) -> Text {
   }
 }
 
-fn parts(heading: Str, findings: [Finding]) -> Text {
+fn parts(heading: Str, findings: [Finding], says_tried: fn(Part) -> Bool) -> Text {
   if findings.is_empty() { return "" }
   var text = "{heading}\n"
   for index, finding in findings {
     text.add("{index + 1}. {finding.part.title}\n")
     for clue in finding.clues { text.add("   - {clue_text(clue)}\n") }
+    if says_tried(finding.part) { text.add("   - already tried\n") }
   }
 
   text
@@ -62,6 +68,13 @@ table subject(measure: Measure) -> Str {
 
 fn amount(measure: Measure, value: Int) -> Text {
   "{tenths(value)} {if measure is :flame | :leakage { "µA" } else { "s" }}"
+}
+
+fn records(newest_first: [Visit]) -> Text {
+  if newest_first.is_empty() { return "" }
+  var text = "Visits, newest first:\n"
+  for visit in newest_first { text.add("- {visit.part.name}: {visit.state().text}\n") }
+  text
 }
 
 fn timings(newest_first: [Start]) -> Text {

@@ -104,3 +104,48 @@ test "a reading that's just past its limit names its part" {
   note = note_after(start)
   expect note.contains("Worth a look:\n1. {part}") and note.contains("   - {reason} is sound\n")
 }
+
+test "the visits are listed above the starts, and only a part to check first is marked as tried" {
+  var memory = Memory.new()
+  memory.record_visit(:fan, :mended)
+  memory.record_visit(:igniter, :sound)
+  memory.record_success(Start { ..sound, light_ticks: 24 })
+  memory.record_visit(:air_switch, :mended)
+  memory.record_failure(Start { fan_ticks: 18, leakage: 0 }, :no_air, 3)
+  memory.record_visit(:flue, :mended)
+  expect write(memory).contains("""
+    Check first, in this order:
+    1. flue (look for a blockage or a draught)
+       - the fan ran, but the air switch didn't close
+    2. air pressure switch
+       - the fan ran, but the air switch didn't close
+       - already tried
+
+    Worth a look:
+    1. igniter
+       - lighting took 2.4 s, where at most 1.0 s is sound
+
+    Visits, newest first:
+    - flue: mended, no start since
+    - air_switch: mended, but still failing
+    - igniter: sound
+    - fan: mended, and has heated
+
+    Starts, newest first
+    """)
+}
+
+test "a list that a record leaves empty has no heading" {
+  var memory = Memory.new()
+  memory.record_success(Start { ..sound, light_ticks: 24 })
+  memory.record_visit(:igniter, :mended)
+  expect write(memory)
+    .starts_with("Ready to heat.\n\nVisits, newest first:\n- igniter: mended, no start since\n\n")
+}
+
+test "a boiler with no starts can have visits" {
+  var memory = Memory.new()
+  memory.record_visit(:wiring, :sound)
+  expect write(memory)
+    == "Ready to heat.\n\nVisits, newest first:\n- wiring: sound\n\nNo starts are on record.\n"
+}

@@ -17,6 +17,18 @@ pub data Visit {
   good_starts: GoodStarts = 0,      // All the good ones since, even those that have left the ring.
 }
 
+pub table State | is_tried: Bool | text: Str {
+  sound         | true           | "sound"
+  untested      | false          | "mended, no start since"
+  failing       | true           | "mended, but still failing"
+  heated        | false          | "mended, and has heated"
+}
+
+pub fn Visit.state(self) -> State {
+  if @outcome == :sound { return :sound }
+  if @recent_starts == 0 { :untested } else if @good_starts == 0 { :failing } else { :heated }
+}
+
 fn Visit.after_start(self, is_good: Bool) -> Visit? {
   good_starts = try GoodStarts.of(@good_starts + if is_good { 1 } else { 0 })
   Visit { ..self, recent_starts: min(@recent_starts + 1, ring_size), good_starts }
@@ -33,6 +45,14 @@ pub Visits is Bytes
 pub fn Visits.new() -> Visits { Visits {} }
 
 pub fn Visits.newest_first(self) -> List<Visit> { @slots.filter_map(slot => slot) }
+
+pub fn Visits.get(self, part: Part) -> Visit? {
+  @newest_first().first_where(visit => visit.part == part)
+}
+
+pub fn Visits.is_tried(self, part: Part) -> Bool {
+  @get(part) is some(visit) and visit.state().is_tried
+}
 
 // Replaces any record of the part. With no outcome, it only forgets that one.
 pub fn Visits.record(edit self, part: Part, outcome: Outcome?) {

@@ -1,0 +1,26 @@
+// The note's two lists of parts: the diagnosis, in the light of the visits so far.
+import ./diagnosis { Finding, diagnose }
+import ./memory { Memory }
+import ./starts { Start }
+import ./visits { Visits }
+
+// The parts that can explain the latest start's failure. Those that were tried come last.
+pub fn check_first(memory: Memory) -> List<Finding> {
+  starts = memory.starts.newest_first()
+  findings = diagnose(starts).filter(finding => finding.explains_latest(starts))
+  findings.filter(finding => not memory.visits.is_tried(finding.part))
+    + findings.filter(finding => memory.visits.is_tried(finding.part))
+}
+
+pub fn worth_a_look(memory: Memory) -> List<Finding> {
+  starts = memory.starts.newest_first()
+  diagnose(starts).filter(finding => {
+    not finding.explains_latest(starts) and not is_dealt_with(finding, starts, memory.visits)
+  })
+}
+
+// The part has had a visit, and no start since then points to it.
+fn is_dealt_with(finding: Finding, newest_first: [Start], visits: Visits) -> Bool {
+  visit = visits.get(finding.part) else return false
+  not finding.clues.any(clue => clue.comes_from(newest_first.first_items(visit.recent_starts)))
+}
