@@ -6,6 +6,7 @@ import ./bench
 import ./board { Board }
 import ./button { min_press_ticks }
 import ./controller { Controller }
+import ./desk { Flat }
 import ./diagnosis { Part }
 import ./driver { Eeprom, NotStored }
 import ./log
@@ -39,11 +40,15 @@ type Command =
   | notes(folder: cli.File)  // print the note for the repairs desk
   | reset(folder: cli.File)  // press the reset button, to end a lockout
   | record(folder: cli.File, part: Text, result: ResultWord)  // record a visit to a part
+  | desk(folders: Folders)  // list the jobs for the repairs desk, the most pressing first
   | faults  // list the faults for a script
 
 Command is cli.Cli
 
 type ResultWord = mended | sound | forget
+
+// They aren't Files, since std/cli would refuse the whole list for one that's empty or `-`.
+type Folders = List<cli.Setting> where it.size > 0
 
 fn run(folder: Path, script_path: Path?, settings: Settings) -> u8 {
   // The whole script is read first, so that a mistake in it leaves the boiler as it was.
@@ -98,6 +103,26 @@ fn record(folder: Path, part_name: Str, word: ResultWord) -> u8 {
   exit_code(eeprom.memory)
 }
 
+fn list_jobs(folders: [cli.Setting]) -> u8 {
+  flats = folders.map(folder => Flat { folder: folder.text(), memory: read_or_report(folder) })
+  io.write_stdout(system.raw_name_bytes(desk.write(flats)))
+  if flats.any(flat => flat.memory is none) { return 2 }
+  if flats.any(flat => flat.memory is some(memory) and memory.is_locked()) { 1 } else { 0 }
+}
+
+// Refuses the same folders as `notes` does.
+fn read_or_report(folder: cli.Setting) -> Memory? {
+  if folder.text() is "" | "-" {
+    _ = report(2, "\"{folder.text()}\" isn't accepted as a folder")
+    return none
+  }
+
+  storage.read("{folder.setting()}") catch error {
+    _ = report(2, "{error}")
+    none
+  }
+}
+
 fn list_faults() -> u8 {
   for fault in Fault.all {
     Console.print(if fault.has_degrees { "{fault.name} [N%]" } else { fault.name })
@@ -120,6 +145,7 @@ fn perform(command: Command) -> u8 {
     :notes(folder) => print_notes(folder.path())
     :reset(folder) => reset(folder.path())
     :record(folder, part, word) => record(folder.path(), part, word)
+    :desk(folders) => list_jobs(folders)
     :faults => list_faults()
   }
 }

@@ -44,7 +44,8 @@ fn read_file(folder: Path) -> Memory {
 
 // Reads the memory, once no other command is running this boiler.
 pub fn read(folder: Path) -> Memory {
-  _lock = io.lock("{folder}/", shared: true)
+  // `io.lock` would need the right to write there, which `desk` doesn't have.
+  _lock = io.Folder.open_to_read("{folder}/").lock(shared: true)
   read_file(folder)
 }
 

@@ -53,3 +53,16 @@ expect_count 365 'flame proven'
 { echo 'demand on'; yes 'wait 1' | head -n 1000000; } > lines
 expect_exit 0 run many lines
 expect_count 2 'flame proven'
+
+# The desk takes more folders than a process can have open, and the urgent one is given last.
+printf 'fault inlet_leak\ndemand on\nwait 1m\n' > leaking
+expect_exit 1 run leak leaking
+seq -f 'flat-%g' 5000 | xargs mkdir
+expect_exit 1 desk flat-* leak
+expect_count 5000 ': ok'
+[ "$(head -n 1 out)" = 'leak: URGENT, check inlet_valve' ]
+
+# A name is spelled as given, even if it isn't UTF-8.
+latin=$(printf 'caf\351')
+expect_exit 2 desk "$latin"
+printf '%s: unreadable\n' "$latin" | cmp - out
