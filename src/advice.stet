@@ -6,6 +6,20 @@ import ./visits { Visits }
 
 // The parts that can explain the latest start's failure. Those that were tried come last.
 pub fn check_first(memory: Memory) -> List<Finding> {
+  // Whatever is recorded, no part that can explain the failure is left out.
+  claim if memory.starts.get(0) is some(latest) and latest.failure is some(failure) {
+    every suspect in diagnosis.suspects(failure) {
+      result.any(finding => finding.part == suspect.0)
+    }
+  }
+
+  // An untried part never comes after a tried one.
+  claim every later in 0..result.size {
+    every earlier in 0..later {
+      if memory.visits.is_tried(result[earlier].part) { memory.visits.is_tried(result[later].part) }
+    }
+  }
+
   starts = memory.starts.newest_first()
   findings = diagnose(starts).filter(finding => finding.explains_latest(starts))
   findings.filter(finding => not memory.visits.is_tried(finding.part))

@@ -98,6 +98,30 @@ pub fn Controller.after_tick(self, inputs: Inputs) -> (Controller, Event?) {
   (next, event)
 }
 
+spec fn Controller.without_visits(self) -> Controller {
+  Controller { ..self, memory: @memory.without_visits() }
+}
+
+// Two controllers that differ only in their records of visits do the same, and go on differing only
+// in those, through any tick and any power cut.
+pub proof fn visits_are_ignored(a: Controller, b: Controller, inputs: Inputs) {
+  require a.without_visits() == b.without_visits()
+
+  claim a.outputs() == b.outputs()
+  claim a.saved().without_visits() == b.saved().without_visits()
+  claim if a.after_tick(inputs) returns next_a and b.after_tick(inputs) returns next_b {
+    next_a.0.without_visits() == next_b.0.without_visits() and next_a.1 == next_b.1
+  }
+}
+
+pub proof fn visits_are_ignored_at_power_up(a: Memory, b: Memory, settings: Settings) {
+  require a.without_visits() == b.without_visits()
+
+  claim a.latch == b.latch and a.starts == b.starts and a.is_urgent() == b.is_urgent()
+  claim Controller.power_up(settings, a).without_visits()
+    == Controller.power_up(settings, b).without_visits()
+}
+
 // Takes the readings that don't wait for their phase to end well.
 fn Controller.measure(edit self, inputs: Inputs) {
   if @phase == :rest_check { @start.leakage = inputs.rod.reverse }

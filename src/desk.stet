@@ -20,10 +20,21 @@ data Job { folder: Text, state: State, next_step: Text? = none }
 pub fn write(flats: [Flat]) -> Text { jobs(flats).map(job => job.line()).join("") }
 
 fn jobs(flats: [Flat]) -> List<Job> {
+  // Each flat has one job, and no urgent one is below one that isn't.
+  claim is_permutation(result, flats.map(flat => flat.job()))
+  claim every below in 0..result.size {
+    every above in 0..below {
+      if result[below].state == :urgent { result[above].state == :urgent }
+    }
+  }
+
   flats.map(flat => flat.job()).sorted_by(job => Int(job.state))
 }
 
 fn Flat.job(self) -> Job {
+  claim result.folder == @folder
+  claim (result.state == :urgent) == (@memory is some(known) and known.is_urgent())
+
   memory = @memory else return Job { folder: @folder, state: :unreadable }
   if trouble(memory) is some(state) {
     return Job { folder: @folder, state, next_step: repair(memory) }

@@ -20,7 +20,9 @@ pub table Part  | title: Str {
 }
 
 // Each failure shares up to 100 points among the parts that can cause it.
-fn suspects(failure: Failure) -> List<(Part, Int)> {
+pub fn suspects(failure: Failure) -> List<(Part, Int)> {
+  claim every suspect in result { min_points <= suspect.1 <= 100 }
+
   match failure {
     :fan_wont_stop | :no_fan => [(:fan, 90), (:control_board, 10)]
     :air_wont_open | :air_stuck => [(:air_switch, 100)]
@@ -89,8 +91,32 @@ pub fn Clue.comes_from(self, latest_starts: [Start]) -> Bool {
 }
 
 type Tally { findings: Map<Part, Finding> = Map() }
+  claim every part, finding in @findings { finding.part == part and finding.points >= 0 }
+
+// The part has the failure among its clues, and enough points to be listed.
+spec fn Tally.blames(self, part: Part, failure: Failure) -> Bool {
+  @findings.get(part) is some(finding)
+    and finding.points >= min_points
+    and finding.clues.has(:failure(failure))
+}
+
+spec fn Tally.keeps_blame(self, earlier: Tally) -> Bool {
+  every part: Part, failure: Failure {
+    if earlier.blames(part, failure) { @blames(part, failure) }
+  }
+}
+
+spec fn Tally.explains(self, newest_first: [Start]) -> Bool {
+  if newest_first.first() is some(latest) and latest.failure is some(failure) {
+    every suspect in suspects(failure) { @blames(suspect.0, failure) }
+  }
+}
 
 fn Tally.add(edit self, part: Part, points: Int, clue: Clue) {
+  proved require points >= 0
+  claim @keeps_blame(old self)
+  claim if points >= min_points and clue is :failure(failure) { @blames(part, failure) }
+
   if points == 0 { return }
   edit finding = @findings.get_or_insert(part, Finding { part })
   finding.points += points
@@ -100,8 +126,13 @@ fn Tally.add(edit self, part: Part, points: Int, clue: Clue) {
 // Each kind of failure counts once, since a retry that fails in the same way says nothing new. It
 // counts for less with each newer kind, and for much less with each good start since.
 fn Tally.add_failures(edit self, newest_first: [Start]) {
+  claim @explains(newest_first)
+
   var percent = 100, counted = Set<Failure>()
   for age, start in newest_first {
+    invariant 0 <= percent <= 100
+    invariant if age == 0 { percent == 100 and counted.is_empty() } else { @explains(newest_first) }
+
     match start.failure {
       none => percent /= 2
       some(failure) if counted.has(failure) => {}
@@ -109,7 +140,14 @@ fn Tally.add_failures(edit self, newest_first: [Start]) {
         // The boiler has been reset since, and this failure hasn't come back. It may be mended.
         if start.locked_out and age > 0 { percent /= 2 }
         counted.add(failure)
-        for (part, points) in suspects(failure) {
+        causes = suspects(failure)
+        for index, (part, points) in causes {
+          invariant if age == 0 {
+            every cause in causes[..index] { @blames(cause.0, failure) }
+          } else {
+            @explains(newest_first)
+          }
+
           @add(part, points * percent / 100, :failure(failure))
         }
 
@@ -121,7 +159,11 @@ fn Tally.add_failures(edit self, newest_first: [Start]) {
 
 // Only the latest reading of each kind counts, so a part that has been replaced is cleared.
 fn Tally.add_readings(edit self, newest_first: [Start]) {
+  claim @keeps_blame(old self)
+
   for measure in Measure.all {
+    invariant @keeps_blame(old self)
+
     readings = newest_first.filter_map(start => measure.of_start(start))
     if readings.first() is some(value) and measure.is_poor(value) {
       @add(measure.part, poor_reading_points, :reading(measure, value))
@@ -132,10 +174,26 @@ fn Tally.add_readings(edit self, newest_first: [Start]) {
 // Returns the likeliest part first. If the latest start failed, the parts that can explain that
 // come before any others, and the rest of the ring only sets their order.
 pub fn diagnose(newest_first: [Start]) -> List<Finding> {
+  claim if newest_first.first() is some(latest) and latest.failure is some(failure) {
+    every suspect in suspects(failure) {
+      result.any(finding => finding.part == suspect.0 and finding.clues.has(:failure(failure)))
+    }
+  }
+
   var tally = Tally {}
   tally.add_failures(newest_first)
   tally.add_readings(newest_first)
+  prove tally.explains(newest_first)
+  prove every _, finding in tally.findings { tally.findings.values().has(finding) }
   var ranked = tally.findings.values().filter(finding => finding.points >= min_points)
+  prove every _, finding in tally.findings {
+    if finding.points >= min_points { ranked.has(finding) }
+  }
+
   ranked.sort_by(finding => (not finding.explains_latest(newest_first), -finding.points))
+  prove every _, finding in tally.findings {
+    if finding.points >= min_points { ranked.has(finding) }
+  }
+
   ranked
 }
