@@ -1,4 +1,6 @@
 import ./diagnosis { Part }
+import ./starts { Failure }
+import ./visits { Outcome }
 
 fn parts(findings: [Finding]) -> List<Part> { findings.map(finding => finding.part) }
 
@@ -55,4 +57,87 @@ test "a failure that comes back after a record is worth a look, with the older c
   memory.record_failure(Start {}, :air_wont_open, 5)
   expect worth_a_look(memory).map(finding => finding.clues)
     == [[:failure(:no_fan), :reading(:fan, 30)]]
+}
+
+// The model keeps the whole history, and works everything out from that.
+type Step = heat(Start) | failed(Start, Failure) | record(Part, Outcome?) | reset
+
+// The part's record, if it has one, and every start since then, newest first.
+fn model_record(history: [Step], part: Part) -> (Outcome, List<Start>)? {
+  var since = List<Start>()
+  for step in history.reversed() {
+    match step {
+      :heat(start) => since.push(Start { ..start, failure: none })
+      :failed(start, failure) => since.push(Start { ..start, failure })
+      :record(recorded, outcome) if recorded == part => {
+        if since.count(start => start.failure is none) >= 8 { return none }
+        return (try outcome, since)
+      }
+      else => {}
+    }
+  }
+
+  none
+}
+
+fn model_state(history: [Step], part: Part) -> Text? {
+  (outcome, since) = try model_record(history, part)
+  if outcome == :sound { return "sound" }
+  if since.is_empty() { return "mended, no start since" }
+  if since.all(start => start.failure is not none) { return "mended, but still failing" }
+  "mended, and has heated"
+}
+
+fn model_is_tried(history: [Step], part: Part) -> Bool {
+  model_state(history, part) is some("sound" | "mended, but still failing")
+}
+
+fn model_is_worth_a_look(history: [Step], finding: Finding) -> Bool {
+  (_, since) = model_record(history, finding.part) else return true
+  finding.clues.any(clue => since.any(start => match clue {
+    :failure(failure) => start.failure == failure
+    :reading(measure, value) => measure.of_start(start) == value
+  }))
+}
+
+fn check_with_model(memory: Memory, history: [Step]) {
+  recorded = Part.all.filter(part => model_state(history, part) is not none).sorted_by(part => {
+    history.reversed().find_where(step => step is :record(other, _) and other == part)
+      else panic("it has a record")
+  })
+
+  expect memory.visits.newest_first().map(visit => visit.part) == recorded
+  for visit in memory.visits.newest_first() {
+    expect model_state(history, visit.part) == "{visit.state().text}"
+  }
+
+  starts = memory.starts.newest_first()
+  findings = diagnose(starts)
+  expect check_first(memory)
+    == findings
+      .filter(finding => finding.explains_latest(starts))
+      .sorted_by(finding => model_is_tried(history, finding.part))
+  expect worth_a_look(memory) == findings.filter(finding => {
+    not finding.explains_latest(starts) and model_is_worth_a_look(history, finding)
+  })
+}
+
+type Repeats = Int where 1 <= it <= 4  // So that records get old enough to end.
+
+test "the records and both lists agree with a model" (steps: List<(Step, Repeats)>) {
+  var memory = Memory.new(), history = List<Step>()
+  for (step, repeats) in steps {
+    for _ in 0..repeats {
+      match step {
+        :heat(start) => memory.record_success(Start { ..start, failure: none })
+        :failed(start, failure) => memory.record_failure(start, failure, 3)
+        :record(part, outcome) => memory.record_visit(part, outcome)
+        :reset => memory.reset()
+      }
+
+      history.push(step)
+    }
+
+    check_with_model(memory, history)
+  }
 }
