@@ -162,8 +162,6 @@ fn Tally.add_readings(edit self, newest_first: [Start]) {
   claim @keeps_blame(old self)
 
   for measure in Measure.all {
-    invariant @keeps_blame(old self)
-
     readings = newest_first.filter_map(start => measure.of_start(start))
     if readings.first() is some(value) and measure.is_poor(value) {
       @add(measure.part, poor_reading_points, :reading(measure, value))
