@@ -1,4 +1,5 @@
 // Steps through the start sequence, one tick at a time. It uses no ports and no heap.
+import hint
 import ./board { Inputs, Outputs }
 import ./button { Button }
 import ./memory { Memory }
@@ -150,6 +151,7 @@ fn Controller.advance(edit self, next: Phase, inputs: Inputs) -> Event {
 }
 
 fn Controller.give_up(edit self, failure: Failure) -> Event {
+  hint.cold_path()  // Otherwise this code slows the ticks on which nothing fails.
   @memory.record_failure(@start, failure, @settings.attempts)
   @shut_down()
   :failed(failure)
