@@ -38,6 +38,26 @@ expect_exit 0 run power "$examples/flickering-power.txt"
 expect_count 1 'powered up LOCKED OUT'
 expect_count 1 'flame proven'
 
+# The job in README.md, from the first call to the repair.
+expect_job() {
+  expect_exit "$1" desk flue
+  [ "$(cat out)" = "flue: $2" ] || { echo "expected '$2', but got '$(cat out)'"; exit 1; }
+}
+
+expect_exit 1 run flue "$examples/blocked-flue.txt"
+expect_job 1 'no heat, check air_switch'
+expect_exit 1 record flue air_switch mended
+expect_job 1 'no heat, try a start'
+expect_exit 0 reset flue
+expect_exit 1 run flue "$examples/blocked-flue.txt"
+expect_job 1 'no heat, check flue'
+expect_exit 1 record flue flue mended
+expect_exit 0 reset flue
+expect_exit 0 run flue "$examples/call-for-heat.txt"
+expect_job 0 'watch, check air_switch'
+expect_exit 0 record flue air_switch sound
+expect_job 0 'ok'
+
 # Eight runs at once share three attempts.
 printf 'fault igniter_worn\ndemand on\nwait 50s\n' > once
 for run in 1 2 3 4 5 6 7 8; do "$PROGRAM" run shared once > "log$run" & done
