@@ -1,5 +1,4 @@
 // Steps through the start sequence, one tick at a time. It uses no ports and no heap.
-import hint
 import ./board { Inputs, Outputs }
 import ./button { Button }
 import ./memory { Memory }
@@ -151,7 +150,6 @@ fn Controller.advance(edit self, next: Phase, inputs: Inputs) -> Event {
 }
 
 fn Controller.give_up(edit self, failure: Failure) -> Event {
-  hint.cold_path()  // Otherwise this code slows the ticks on which nothing fails.
   @memory.record_failure(@start, failure, @settings.attempts)
   @shut_down()
   :failed(failure)
