@@ -1,7 +1,7 @@
 # Notes
 
 ## Open questions
-None.
+- Should `clear` refuse a boiler that was reset after a possible gas leak, and hasn't heated since? Its ticket says that a cleared boiler's note reads as a new one's and that the desk lists it as `ok`, but rule 9 keeps that note urgent. For now `clear` forgets the starts and visits, prints `Cleared.` and exits with 0, and the boiler stays `URGENT` until it heats. Its note then no longer names the valve. Refusing would keep that.
 
 ## Rules that must always hold
 1. Whatever faults a script gives, and whenever, the spark and the burner's gas follow a full purge with real airflow, and stop when it does.
@@ -16,6 +16,8 @@ None.
 10. Recording a visit never changes what the boiler does, or its attempts, lockout, starts or urgency.
 11. Whatever is recorded, the note lists every part that can explain the latest start's failure, and an untried one never comes after a tried one there.
 12. The desk's list has every folder that it was given, and no urgent boiler is below one that isn't.
+13. Clearing never ends a lockout, and never gives an attempt back.
+14. Once a boiler is cleared, no earlier start or visit is listed in its note, or counts toward any part.
 
 ## Other rules
 - A start takes 3 s at rest, up to 5 s each for the fan and the air switch, 14 s for the valve tests, the purge, 0.5 s of spark, up to 3 s of gas and spark, and 3 s of unbroken flame without the spark.
@@ -41,7 +43,8 @@ None.
 - A script with a mistake isn't run at all.
 - The note lists every part that can explain the latest failure, and older failures and poor readings set their order. Older failures fade with each good start. Only the latest reading of each kind counts.
 - Each part has at most one record of a visit. A new one replaces the old, begins afresh and is the newest. Forgetting a part that has no record still prints `Forgotten.`
-- A start is a row of the note's table, and a good one shows `heated`. So a burn that ends in a failure isn't good, and a false flame in standby is a failed start. A record ends at the eighth good start after it, and outlasts resets, power cuts and any number of failed starts.
+- A start is a row of the note's table, and a good one shows `heated`. So a burn that ends in a failure isn't good, and a false flame in standby is a failed start. A record ends at the eighth good start after it, or when the boiler is cleared. It outlasts resets, power cuts and any number of failed starts.
 - A part is tried if it's recorded as sound, or if it was mended and there have been starts since, none of them good. A good start still counts once it has left the table.
 - Records don't change how parts are ranked. Afterwards, tried parts move to the end of `Check first`, in the order that they had, and gain the clue `already tried`. A recorded part leaves `Worth a look` unless one of its clues comes from a start after its record, and then it keeps them all.
 - `desk` has a line for each argument, even one that's repeated. An empty one, or `-`, is `unreadable`, since `notes` refuses it. It waits for one folder at a time.
+- A boiler that's cleared while its note is urgent keeps the line that says it was reset, in place of `Ready to heat.` or above its failed attempts. Until its next start it has no part to check, so the desk's line is just `URGENT`.
