@@ -112,6 +112,20 @@ pub fn record_visit(part: Part, outcome: Outcome?) {
 
   var memory = Eeprom.load()
   memory.record_visit(part, outcome)
+  store_or_fail(memory)
+}
+
+// Forgets the starts and the visits while no controller is running. It returns false, and changes
+// nothing, if the boiler is locked out.
+pub fn clear_history() -> Bool {
+  var memory = Eeprom.load()
+  if memory.is_locked() { return false }
+  memory.clear_history()
+  store_or_fail(memory)
+  true
+}
+
+fn store_or_fail(memory: Memory) {
   if failure_reason(Eeprom.store(memory)) is some(reason) { fail NotStored { reason } }
 }
 

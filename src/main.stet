@@ -19,11 +19,12 @@ import ./storage { Storage }
 import ./visits { Outcome }
 
 // The safety claims are about the driver's ticks, so nothing else may step the controller, work the
-// board or change the memory. Recording a visit claims to change only the records.
+// board or change the memory. Recording a visit changes only the records, and clearing only those
+// and the starts.
 claim never uses Controller.tick except [driver.tick]
 claim never uses Controller.power_up except [driver.power_up, driver.tick]
 claim never uses Board except [driver.power_up, driver.tick]
-claim never uses Eeprom.store except [driver.tick, driver.record_visit]
+claim never uses Eeprom.store except [driver.tick, driver.record_visit, driver.clear_history]
 claim never uses driver.tick except [bench.run_tick]
 
 claim never uses files except [
@@ -40,6 +41,7 @@ type Command =
   | notes(folder: cli.File)  // print the note for the repairs desk
   | reset(folder: cli.File)  // press the reset button, to end a lockout
   | record(folder: cli.File, part: Text, result: ResultWord)  // record a visit to a part
+  | clear(folder: cli.File)  // forget a boiler's starts and visits, once its job is done
   | desk(folders: Folders)  // list the jobs for the repairs desk, the most pressing first
   | faults  // list the faults for a script
 
@@ -94,12 +96,20 @@ fn record(folder: Path, part_name: Str, word: ResultWord) -> u8 {
 
   var eeprom = Storage.open(folder)
   with Eeprom = edit eeprom {
-    driver.record_visit(part, outcome) catch error {
-      return report(3, "the memory can't be stored: {error.reason}")
-    }
+    driver.record_visit(part, outcome) catch error { return report_not_stored(error) }
   }
 
   Console.print(if outcome is none { "Forgotten." } else { "Recorded." })
+  exit_code(eeprom.memory)
+}
+
+fn clear(folder: Path) -> u8 {
+  var eeprom = Storage.open(folder)
+  is_cleared = with Eeprom = edit eeprom {
+    driver.clear_history() catch error { return report_not_stored(error) }
+  }
+
+  Console.print(if is_cleared { "Cleared." } else { "It's locked out, so nothing was cleared." })
   exit_code(eeprom.memory)
 }
 
@@ -139,12 +149,17 @@ fn report(code: u8, message: Str) -> u8 {
   io.report(code, "boiler: {system.unquoted_line(message)}")
 }
 
+fn report_not_stored(error: NotStored) -> u8 {
+  report(3, "the memory can't be stored: {error.reason}")
+}
+
 fn perform(command: Command) -> u8 {
   match command {
     :run(folder, script_file, settings) => run(folder.path(), script_file.path(), settings)
     :notes(folder) => print_notes(folder.path())
     :reset(folder) => reset(folder.path())
     :record(folder, part, word) => record(folder.path(), part, word)
+    :clear(folder) => clear(folder.path())
     :desk(folders) => list_jobs(folders)
     :faults => list_faults()
   }

@@ -137,8 +137,9 @@ test "a damaged memory is a lockout, and is left as it was" with scenarios {
 test "a memory that can't be read isn't taken for a new boiler" with scenarios {
   with_tool(() => {
     write_file("flat/memory/stray", "")
-    outcome =
-      run_command(each("run flat heat", "notes flat", "reset flat", "record flat fan sound"))
+    outcome = run_command(
+      each("run flat heat", "notes flat", "reset flat", "record flat fan sound", "clear flat")
+    )
     expect outcome.exit_code == 2 and outcome.stdout == ""
   })
 }
@@ -1014,5 +1015,170 @@ test "the desk waits for a running command" with scenarios {
     _ = run_command("run other heat")
     _ = play("")
     check_concurrent("run flat dead", "desk other flat")
+  })
+}
+
+const cleared = CommandResult { stdout: "Cleared.\n" }
+
+const not_cleared = CommandResult {
+  exit_code: 1,
+  stdout: "It's locked out, so nothing was cleared.\n",
+}
+
+const no_starts = "\nNo starts are on record.\n"
+
+// The air switch fails a start and is replaced, and the boiler heats.
+fn mend_air_switch() {
+  stdout = """
+    0:00:00.0  powered up: clearing the flue
+    0:00:00.0  > fault air_switch_stuck_open
+    0:00:00.0  > demand on
+    0:00:10.0  standing by
+    0:00:10.1  checking that the sensors are at rest
+    0:00:13.1  fan on
+    0:00:14.9  fan up to speed
+    0:00:19.9  attempt 1 of 3 failed: the fan ran, but the air switch didn't close
+    0:00:25.0  > fix air_switch_stuck_open
+    0:00:29.9  standing by
+    0:00:30.0  checking that the sensors are at rest
+    0:00:33.0  fan on
+    0:00:34.8  fan up to speed
+    0:00:35.4  airflow proven: outlet valve open, to vent
+    0:00:38.4  testing the inlet valve
+    0:00:42.4  inlet valve open, to fill
+    0:00:45.4  testing the outlet valve
+    0:00:49.4  both valves hold: purging
+    0:01:04.4  igniter on
+    0:01:04.9  gas on
+    0:01:05.3  flame seen: igniter off
+    0:01:08.3  flame proven: heating
+    0:01:15.0  > demand off
+    0:01:15.1  valves shut: clearing the flue
+
+    """
+  steps = "fault air_switch_stuck_open\ndemand on\nwait 25s\n"
+    + "fix air_switch_stuck_open\nwait 50s\ndemand off\nwait 1\n"
+  expect play(steps) == CommandResult { stdout }
+  expect run_command("record flat air_switch mended") == CommandResult { stdout: "Recorded.\n" }
+}
+
+test "a cleared boiler reads as a new one, and its other files are left alone" with scenarios {
+  with_tool(() => {
+    write_file("flat/address", "Flat 3\n")
+    mend_air_switch()
+    expect run_command("desk flat") == CommandResult { stdout: "flat: watch, check flue\n" }
+    expect run_command("clear flat") == cleared
+    expect run_command("notes flat") == CommandResult { stdout: "Ready to heat.\n{no_starts}" }
+    expect run_command("desk flat") == CommandResult { stdout: "flat: ok\n" }
+    expect read_file("flat/address") == "Flat 3\n"
+  })
+}
+
+test "a failed attempt still counts toward a lockout after clearing" with scenarios {
+  with_tool(() => {
+    mend_air_switch()
+    expect run_command("clear flat") == cleared
+
+    steps = "fault fan_worn\ndemand on\nwait 20s\n"
+    start = """
+      0:00:00.0  > fault fan_worn
+      0:00:00.0  > demand on
+      0:00:10.0  standing by
+      0:00:10.1  checking that the sensors are at rest
+      0:00:13.1  fan on
+      """
+    first_log = """
+      0:00:00.0  powered up: clearing the flue
+      {start}
+      0:00:18.1  attempt 1 of 3 failed: the fan wasn't up to speed
+
+      """
+    expect play(steps) == CommandResult { stdout: first_log }
+    expect run_command("clear flat") == cleared
+    expect run_command("notes flat")
+      == CommandResult { stdout: "Not locked out, but 1 attempt has failed.\n{no_starts}" }
+    expect run_command("desk flat") == CommandResult { stdout: "flat: ok\n" }
+
+    second_log = """
+      0:00:00.0  powered up after 1 failed attempt
+      {start}
+      0:00:18.1  LOCKED OUT: the fan wasn't up to speed
+
+      """
+    expect play(steps, "--attempts 2") == CommandResult { exit_code: 1, stdout: second_log }
+    expect run_command("clear flat") == not_cleared
+  })
+}
+
+test "a lockout has to be reset before clearing, even a damaged memory's" with scenarios {
+  with_tool(() => {
+    if each(false, true) { write_file("flat/memory", "rubbish") }
+    _ = run_command("run flat dead")
+    locked = read_file_bytes("flat/memory")
+    expect run_command("clear flat") == not_cleared
+    expect read_file_bytes("flat/memory") == locked
+
+    _ = run_command("reset flat")
+    expect run_command("clear flat") == cleared
+    expect run_command("notes flat") == CommandResult { stdout: "Ready to heat.\n{no_starts}" }
+  })
+}
+
+test "a leak's note stays urgent through clearing, until the boiler heats" with scenarios {
+  with_tool(() => {
+    mend_leak()
+    expect run_command("clear leak") == not_cleared
+    _ = run_command("reset leak")
+    expect run_command("clear leak") == cleared
+    expect run_command("notes leak") == CommandResult { stdout: was_reset + no_starts }
+    expect run_command("desk leak") == CommandResult { stdout: "leak: URGENT\n" }
+
+    _ = run_command("run leak heat")
+    expect run_command("desk leak") == CommandResult { stdout: "leak: ok\n" }
+  })
+}
+
+test "a boiler with nothing to forget is cleared, but a missing folder isn't" with scenarios {
+  with_tool(() => {
+    write_file("flat/address", "Flat 3\n")
+    expect run_command("clear flat") == cleared
+    expect read_file("flat/memory") is none
+    expect run_command("clear falt")
+      == CommandResult { exit_code: 2, stderr: "boiler: \"falt/\": no such file or folder\n" }
+    expect run_command("notes falt").exit_code == 2
+  })
+}
+
+test "a cleared memory that can't be stored says so, and the history stays" with scenarios {
+  with_tool(() => {
+    mend_air_switch()
+    uncleared = read_file_bytes("flat/memory")
+    scenarios.set_disk_fault(:full)
+    outcome = run_command("clear flat")
+    expect outcome.exit_code == 3 and outcome.stdout == ""
+    expect outcome.stderr.starts_with("boiler: the memory can't be stored: ")
+    expect read_file_bytes("flat/memory") == uncleared
+  })
+}
+
+test "whatever fails, a boiler is cleared completely or not at all" with scenarios {
+  with_tool(() => {
+    mend_air_switch()
+    check_all_or_nothing("clear flat", reads: ["notes flat"])
+  })
+}
+
+test "clearing during another command loses no attempt, lockout or later visit" with scenarios {
+  with_tool(() => {
+    mend_air_switch()
+    other = each("run flat dead", "run flat heat", "record flat fan sound", "clear flat")
+    check_concurrent("clear flat", other)
+  })
+}
+
+test "clearing waits for a running command" with scenarios {
+  with_tool(() => {
+    mend_air_switch()
+    check_concurrent("run flat dead", "clear flat")
   })
 }

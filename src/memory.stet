@@ -62,6 +62,13 @@ pub fn Memory.record_visit(edit self, part: Part, outcome: Outcome?) {
   @visits.record(part, outcome)
 }
 
+// Forgets the starts and the visits. The attempts and the urgency are kept, since signing a job off
+// doesn't show that the boiler is safe.
+pub fn Memory.clear_history(edit self) {
+  @starts = Ring.new()
+  @visits = Visits.new()
+}
+
 // Gives the attempts back after a good burn. It can't end a lockout.
 pub fn Memory.restore_attempts(edit self) {
   if not @is_locked() { @latch = :open(0) }
