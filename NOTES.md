@@ -48,3 +48,4 @@
 - Records don't change how parts are ranked. Afterwards, tried parts move to the end of `Check first`, in the order that they had, and gain the clue `already tried`. A recorded part leaves `Worth a look` unless one of its clues comes from a start after its record, and then it keeps them all.
 - `desk` has a line for each argument, even one that's repeated. An empty one, or `-`, is `unreadable`, since `notes` refuses it. It waits for one folder at a time.
 - A boiler that's cleared while its note is urgent keeps the line that says it was reset, in place of `Ready to heat.` or above its failed attempts. Until its next start it has no part to check, so the desk's line is just `URGENT`.
+- If a save fails, `clear` saves the old memory again, since the file may already have been replaced. Only if the disk fails then too can it exit with 3 and leave the boiler cleared.

@@ -118,10 +118,16 @@ pub fn record_visit(part: Part, outcome: Outcome?) {
 // Forgets the starts and the visits while no controller is running. It returns false, and changes
 // nothing, if the boiler is locked out.
 pub fn clear_history() -> Bool {
-  var memory = Eeprom.load()
-  if memory.is_locked() { return false }
+  uncleared = Eeprom.load()
+  if uncleared.is_locked() { return false }
+  var memory = copy uncleared
   memory.clear_history()
-  store_or_fail(memory)
+  store_or_fail(memory) catch error {
+    // A store can fail after it has replaced the memory, so the history is put back if it can be.
+    _ = Eeprom.store(uncleared)
+    fail error
+  }
+
   true
 }
 

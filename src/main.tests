@@ -1161,6 +1161,23 @@ test "a cleared memory that can't be stored says so, and the history stays" with
   })
 }
 
+test "whichever sync fails, even after the file is replaced, the history stays" with scenarios {
+  with_tool(() => {
+    mend_air_switch()
+    uncleared = read_file_bytes("flat/memory")
+
+    // The folder is synced as it's opened. Then the new file is, and the folder after the rename.
+    (sync, exit_code) = each((1, 2), (2, 3), (3, 3))
+    fault = "error(Disk.sync_yielding, {sync}, failed(other))"
+    outcome = simulate(replay: fault, () => run_command("clear flat"))
+    expect outcome.exit_code == exit_code and outcome.stdout == "" and outcome.stderr != ""
+    expect read_file_bytes("flat/memory") == uncleared
+
+    scenarios.power_loss()
+    expect read_file_bytes("flat/memory") == uncleared
+  })
+}
+
 test "whatever fails, a boiler is cleared completely or not at all" with scenarios {
   with_tool(() => {
     mend_air_switch()

@@ -50,7 +50,12 @@ pub fn read(folder: Path) -> Memory {
 }
 
 // The sole right to run a boiler. Two commands at once could each spend the same attempts.
-pub type Storage { folder: Path, _lock: io.Lock, pub readonly memory: Memory }
+pub type Storage {
+  folder: Path,
+  _lock: io.Lock,
+  pub readonly memory: Memory,
+  is_in_doubt: Bool = false,  // The last save failed, but may have replaced the file.
+}
 
 pub fn Storage.open(folder: Path) -> Storage {
   // The memory is read under the lock, so no other command can change it meanwhile.
@@ -79,8 +84,10 @@ pub Storage is Eeprom {
     claim if result == :done and memory != old @memory { io.save returned _ }
     claim before io.save(_, contents, durable) { decode(contents) == memory and durable }
 
-    if memory == @memory { return :done }
+    if memory == @memory and not @is_in_doubt { return :done }
+    @is_in_doubt = true
     io.save("{@folder}/memory", encode(memory)) catch e { return :failed("{e}") }
+    @is_in_doubt = false
     @memory = memory
     :done
   }
