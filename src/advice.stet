@@ -38,3 +38,11 @@ fn is_dealt_with(finding: Finding, newest_first: [Start], visits: Visits) -> Boo
   visit = visits.get(finding.part) else return false
   not finding.clues.any(clue => clue.comes_from(newest_first.first_items(visit.recent_starts)))
 }
+
+// A boiler that has been cleared has no start or visit to list, and no part to suspect.
+pub proof fn nothing_is_listed_once_cleared(memory: Memory) {
+  require memory.has_no_history()
+
+  claim memory.starts.newest_first().is_empty() and memory.visits.newest_first().is_empty()
+  claim check_first(memory).is_empty() and worth_a_look(memory).is_empty()
+}

@@ -127,6 +127,7 @@ fn Tally.add(edit self, part: Part, points: Int, clue: Clue) {
 // counts for less with each newer kind, and for much less with each good start since.
 fn Tally.add_failures(edit self, newest_first: [Start]) {
   claim @explains(newest_first)
+  claim if newest_first.is_empty() { self == old self }
 
   var percent = 100, counted = Set<Failure>()
   for age, start in newest_first {
@@ -160,6 +161,7 @@ fn Tally.add_failures(edit self, newest_first: [Start]) {
 // Only the latest reading of each kind counts, so a part that has been replaced is cleared.
 fn Tally.add_readings(edit self, newest_first: [Start]) {
   claim @keeps_blame(old self)
+  claim if newest_first.is_empty() { self == old self }
 
   for measure in Measure.all {
     readings = newest_first.filter_map(start => measure.of_start(start))
@@ -172,6 +174,7 @@ fn Tally.add_readings(edit self, newest_first: [Start]) {
 // Returns the likeliest part first. If the latest start failed, the parts that can explain that
 // come before any others, and the rest of the ring only sets their order.
 pub fn diagnose(newest_first: [Start]) -> List<Finding> {
+  claim if newest_first.is_empty() { result.is_empty() }
   claim if newest_first.first() is some(latest) and latest.failure is some(failure) {
     every suspect in suspects(failure) {
       result.any(finding => finding.part == suspect.0 and finding.clues.has(:failure(failure)))

@@ -118,6 +118,27 @@ pub fn record_visit(part: Part, outcome: Outcome?) {
 // Forgets the starts and the visits while no controller is running. It returns false, and changes
 // nothing, if the boiler is locked out.
 pub fn clear_history() -> Bool {
+  // Even if it fails, it ends no lockout, gives no attempt back and hides no possible leak.
+  claim before Eeprom.store(stored) {
+    last Eeprom.load() returned loaded
+      and stored.latch == loaded.latch
+      and stored.is_urgent() == loaded.is_urgent()
+  }
+
+  // It refuses just the boilers that are locked out, and stores nothing for those.
+  claim last Eeprom.load() returned loaded
+    and if loaded.is_locked() {
+      succeeds and not result and Eeprom.store never called
+    } else {
+      fails or result
+    }
+
+  // It fails only if a store does, and otherwise leaves nothing of any start or visit.
+  claim fails == (Eeprom.store called and not (Eeprom.store.calls[0].result is :done))
+  claim if succeeds and result {
+    last Eeprom.store(stored) returned :done and stored.has_no_history()
+  }
+
   uncleared = Eeprom.load()
   if uncleared.is_locked() { return false }
   var memory = copy uncleared

@@ -71,10 +71,12 @@ pub fn Ring.push(edit self, start: Start) {
 
 pub fn Ring.newest_first(self) -> List<Start> {
   claim if @get(0) is some(latest) { result.first() == latest }
+  claim if self == Ring.new() { result.is_empty() }
 
   var starts = List<Start>()
   for age in 0..ring_size {
     invariant if age > 0 and @get(0) is some(latest) { starts.first() == latest }
+    invariant if self == Ring.new() { starts.is_empty() }
 
     if @get(age) is some(start) { starts.push(start) }
   }
