@@ -100,6 +100,17 @@ fn model_is_worth_a_look(history: [Step], finding: Finding) -> Bool {
   }))
 }
 
+// The last eight starts, newest first, without their marks for a lockout.
+fn model_starts(history: [Step]) -> List<Start> {
+  all_starts = history.reversed().filter_map(step => match step {
+    :heat(start) => Start { ..start, failure: none, locked_out: false }
+    :failed(start, failure) => Start { ..start, failure, locked_out: false }
+    else => none
+  })
+
+  copy all_starts.first_items(8)
+}
+
 fn check_with_model(memory: Memory, history: [Step]) {
   recorded = Part.all.filter(part => model_state(history, part) is not none).sorted_by(part => {
     history.reversed().find_where(step => step is :record(other, _) and other == part)
@@ -112,6 +123,8 @@ fn check_with_model(memory: Memory, history: [Step]) {
   }
 
   starts = memory.starts.newest_first()
+  expect starts.map(start => Start { ..start, locked_out: false }) == model_starts(history)
+
   findings = diagnose(starts)
   expect check_first(memory)
     == findings
@@ -124,8 +137,9 @@ fn check_with_model(memory: Memory, history: [Step]) {
 
 type Repeats = Int where 1 <= it <= 4  // So that records get old enough to end.
 
-test "the records and both lists agree with a model" (steps: List<(Step, Repeats)>) {
-  var memory = Memory.new(), history = List<Step>()
+// The model knows of nothing before these steps.
+fn follow_with_model(edit memory: Memory, steps: [(Step, Repeats)]) {
+  var history = List<Step>()
   for (step, repeats) in steps {
     for _ in 0..repeats {
       match step {
@@ -140,4 +154,19 @@ test "the records and both lists agree with a model" (steps: List<(Step, Repeats
 
     check_with_model(memory, history)
   }
+}
+
+test "the records and both lists agree with a model" (steps: List<(Step, Repeats)>) {
+  var memory = Memory.new()
+  follow_with_model(edit memory, steps)
+}
+
+test "once a boiler is cleared, only later starts and visits count" (
+  earlier: Memory,
+  steps: List<(Step, Repeats)>,
+) {
+  var memory = copy earlier
+  memory.clear_history()
+  check_with_model(memory, [])
+  follow_with_model(edit memory, steps)
 }
