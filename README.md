@@ -32,7 +32,7 @@ Starts, newest first (! marks a poor reading):
    1.8 s    0.6 s    0.5 s    0.4 s   4.8 µA   0.0 µA  heated
 ```
 
-The folder holds one boiler's memory: its failed attempts, its lockout, its starts, whether its note is urgent, and the records of visits. After a possible gas leak, the note stays urgent until the boiler has heated again, even if it's reset. A run begins with the power coming on, no demand and no faults, and ends with a power cut. A simulated year takes about six seconds.
+The folder holds one boiler's memory: its failed attempts, its lockout, its starts, whether its note is urgent, and the records of visits. After a possible gas leak, the note stays urgent until the boiler has heated again, even if it's reset or cleared. A run begins with the power coming on, no demand and no faults, and ends with a power cut. A simulated year takes about six seconds.
 
 | Option of `run` | Range | Default |
 |-|-|-|
@@ -90,10 +90,26 @@ The flue is cleared, and the boiler heats. The new switch is still worth a look,
     tmp/main record tmp/flat-3 air_switch sound
     tmp/main desk tmp/flat-3                             # tmp/flat-3: ok
 
+The job is done, so the desk signs it off with a clean sheet.
+
+    tmp/main clear tmp/flat-3                            # Cleared.
+    tmp/main notes tmp/flat-3
+
+```
+Ready to heat.
+
+No starts are on record.
+```
+
 `record FOLDER PART RESULT` keeps one record for each part, until the eighth good start after it. It exits as `reset` does.
 - PART is `fan`, `air_switch`, `flue`, `gas_supply`, `gas_switch`, `inlet_valve`, `outlet_valve`, `igniter`, `flame_rod`, `rod_seal`, `control_board` or `wiring`.
 - RESULT is `mended` or `sound`, or `forget` to remove the record.
 - The note lists each record as `sound`, `mended, no start since`, `mended, but still failing` or `mended, and has heated`. The first and the third count as tried.
+
+`clear FOLDER` forgets the boiler's starts and its records of visits, so that its note reads as a new boiler's and the desk lists it as `ok`. It exits as `reset` does.
+- A boiler that's locked out has to be reset first, even if that's for a damaged memory. Until then `clear` changes nothing, and exits with 1.
+- Failed attempts still count toward a lockout, and the note still says how many there are.
+- A boiler that was reset after a possible gas leak stays `URGENT` until it has heated, though its starts and visits are forgotten. So let it heat before you clear it.
 
 `desk FOLDER...` changes nothing, and prints each folder with the first state that fits. Lines come in this order, and ties as given.
 
@@ -106,7 +122,7 @@ The flue is cleared, and the boiler heats. The new switch is still worth a look,
 | `watch` | A part is worth a look. The line ends with `check` and the first such part. |
 | `ok` | None of those. |
 
-An `URGENT`, `no heat` or `failing` line ends with `try a start` if a part to check first was mended with no start since. Otherwise it ends with `check` and the first of those parts, or `recheck` if even that one is tried. The exit code is 2 if no folder is given or any is unreadable, or else 1 if any is locked out, or else 0.
+An `URGENT`, `no heat` or `failing` line ends with `try a start` if a part to check first was mended with no start since. Otherwise it ends with `check` and the first of those parts, or `recheck` if even that one is tried. An `URGENT` boiler that has just been cleared has no such part, so its line ends there. The exit code is 2 if no folder is given or any is unreadable, or else 1 if any is locked out, or else 0.
 
 ## Leaks that it can't see
 A leak that shows in no check is accepted, and the note isn't urgent. These figures are for a new boiler with a steady supply.
@@ -154,7 +170,7 @@ With no faults, and any options, demand and memory (src/heating.stet):
 The proofs above watch a controller from outside. These tie them to the command.
 - On each tick the driver reads the board once, and gives the controller just those readings. It drives nothing but the controller's outputs, or everything off, and stores nothing but its memory (src/driver.stet).
 - Each change to the memory is handed to storage, and an attempt is stored before its spark. If storing fails, everything is switched off.
-- Nothing but the driver steps the controller, works the board or stores the memory (src/main.stet). It stores only on a tick, or to record a visit.
+- Nothing but the driver steps the controller, works the board or stores the memory (src/main.stet). It stores only on a tick, to record a visit or to clear the boiler.
 - As a script plays, the simulated boiler has the controller's outputs, or none without power. The controller has the run's options, and each of its ticks is the one that the proofs are about (src/bench.stet).
 - A new memory counts as stored only once a durable save has returned, and what's saved reads back the same. A file with a wrong checksum is a lockout, and one that can't be read is never taken for a new boiler (src/storage.stet).
 
@@ -162,6 +178,10 @@ The proofs above watch a controller from outside. These tie them to the command.
 - Recording a visit stores the same attempts, lockout, starts and urgency as were there, and succeeds just when it's stored (src/driver.stet). Whatever the records hold, the controller drives and reports the same, and keeps the rest of its memory the same, through any tick or power cut (src/controller.stet).
 - Whatever is recorded, the list for `Check first` has every part that the diagnosis's table gives for the latest start's failure, and no untried part comes after a tried one (src/advice.stet). Which parts count as tried, and printing the list, are only tested.
 - The desk's list has one job for each flat that it's given, under that flat's name. A job is urgent just when its memory is, and none is below one that isn't (src/desk.stet). Reading the folders and printing the jobs are only tested.
+
+### Of clearing
+- Whatever clearing stores has the same attempts, lockout and urgency as were there, even if it then fails. It refuses just the boilers that are locked out, and stores nothing for those (src/driver.stet).
+- Any other boiler is cleared unless storing fails, and the memory that's stored then holds nothing of any start or visit (src/driver.stet). Its lists of starts, visits, parts to check first and parts worth a look are all empty (src/advice.stet). Printing the note and the desk's line is only tested.
 
 It's also proved that:
 - Every failure that the controller reports uses up an attempt or locks out, and a tick doesn't allocate (src/controller.stet).
@@ -174,6 +194,7 @@ It's also proved that:
 - That attempts do come back, and that leakage stops a start.
 - The diagnosis and its wording, that the note says URGENT just when the memory is marked so, that the part which stopped a start is among those to check first, the log, and that the simulated boiler acts as its faults' names say.
 - How records are replaced, age and end, and what leaves `Worth a look`, which are compared with a model. The desk's other states, their order and the ends of its lines.
+- That starts and visits after clearing count as a new boiler's do, which is compared with the same model, and that a `clear` that can't be stored puts the history back.
 - Reading a script, that each step does what it says, that the command passes on its options, and its exit codes.
 - The memory's file: that it's read from where it was saved, that it outlasts kills, power losses and a failing disk, that the checksum notices damage, that an older version's file opens, and that two commands at once take turns.
 

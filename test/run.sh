@@ -57,6 +57,11 @@ expect_exit 0 run flue "$examples/call-for-heat.txt"
 expect_job 0 'watch, check air_switch'
 expect_exit 0 record flue air_switch sound
 expect_job 0 'ok'
+expect_exit 0 clear flue
+expect_count 1 'Cleared.'
+expect_exit 0 notes flue
+printf 'Ready to heat.\n\nNo starts are on record.\n' | cmp - out
+expect_job 0 'ok'
 
 # Eight runs at once share three attempts.
 printf 'fault igniter_worn\ndemand on\nwait 50s\n' > once
@@ -69,6 +74,14 @@ expect_count 3 'igniter on'
 printf 'demand on\nwait 365d\n' > year
 expect_exit 0 run long year
 expect_count 365 'flame proven'
+
+# The fullest memory has eight starts, and a record for every part.
+for part in fan air_switch flue gas_supply gas_switch inlet_valve outlet_valve igniter flame_rod \
+  rod_seal control_board wiring; do
+  expect_exit 0 record long "$part" mended
+done
+expect_exit 0 clear long
+cmp long/memory flue/memory
 
 { echo 'demand on'; yes 'wait 1' | head -n 1000000; } > lines
 expect_exit 0 run many lines
