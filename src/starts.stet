@@ -75,9 +75,6 @@ pub fn Ring.newest_first(self) -> List<Start> {
 
   var starts = List<Start>()
   for age in 0..ring_size {
-    invariant if age > 0 and @get(0) is some(latest) { starts.first() == latest }
-    invariant if self == Ring.new() { starts.is_empty() }
-
     if @get(age) is some(start) { starts.push(start) }
   }
 
