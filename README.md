@@ -127,31 +127,34 @@ An `URGENT`, `no heat` or `failing` line ends with `try a start` if a part to ch
 ## Leaks that it can't see
 A leak that shows in no check is accepted, and the note isn't urgent. These figures are for a new boiler with a steady supply.
 - With next to no supply, 97% low or more, nothing shows a leaking inlet, or two leaks. If the space between the valves began fuller than the supply, that can happen sooner, but never at 75% low or less.
-- An outlet that leaks alone isn't tested if the space won't fill. That's from 42% low, or if the inlet is stuck shut.
-- An outlet that's stuck shut can't vent the space, and hides a leaking inlet from 49% low. At just 49%, it goes on to spark. If the outlet leaks too, that's from 42% low.
+- A start that fails early, as with a blocked flue, tests neither valve.
+- An outlet that leaks alone isn't tested unless the gas switch shows that the space has filled. It doesn't from 42% low, or if the inlet is stuck shut or the switch is stuck open.
+- An outlet that's stuck shut can't vent the space, and hides a leaking inlet from 49% low. At just 49%, it goes on to spark. If the outlet leaks too, that's from 42% low, or 18% if the inlet is also stuck shut.
 
-A leak that begins after its valve's test, or that a change in the supply masks during it, may be left for the next start.
+A leak that begins after its valve's test, or that a change in the supply masks during it, may be left for the next start. Until then the boiler can heat, which ends an urgent note.
 
 ## What's proved
+The rules about lockouts, attempts and urgency assume that nothing else touches the boiler's folder. Deleting its `memory` file makes it a new boiler, and damage to the file loses the urgency. If the folder is replaced during a run, that run can overwrite the new one's lockout (REVIEWS.md).
+
 ### For any sensor readings
-These hold with power cuts between any two ticks, and any options in each run (src/safety.stet). They stop at what the sensors say.
-- Gas reaches the burner only once both valves have passed in that start. The space between them is vented for three seconds through the outlet alone and stays empty for four, and it's filled for three through the inlet alone and holds for four.
+These hold with power cuts between any two ticks, and any options in each run (src/safety.stet). They're about what the sensors say and what the controller switches, so a valve that's shut may still leak.
+- The burner's gas is switched on only once both valves have passed their tests in that start. For the inlet's test, the space between them is vented for three seconds, and has to stay empty for four. For the outlet's, it's filled for three, and has to stay full for four.
 - Neither the spark nor the burner's gas begins without a full, unbroken purge after those tests. Its airflow was shown by two sensors that were both off before the fan started.
 - Both valves shut within the set ticks of the rod losing the flame, and within three seconds if it never shows one. They shut on the tick that the airflow is lost.
-- A possible gas leak locks out on the tick that the pressure switch shows it. That's pressure that stays after venting, rises during the inlet's test, comes within 0.3 seconds of opening the inlet, or falls at any time between filling and the burner's gas.
+- A possible gas leak locks out on the tick that the pressure switch shows it. That's pressure that stays after venting, rises during the inlet's test, comes within 0.3 seconds of opening the inlet, or falls at any time between filling and the burner's gas. That this lockout names a leak as its cause, and so is urgent, is only tested.
 - A flame with the gas off locks out on that tick, except in the two seconds after a shutdown or a power-up. A reset lifts that lockout for just one tick while the flame lasts.
-- An ignition that reaches its run's `--attempts` is the last, whatever a later run allows, unless a flame lasts three seconds without the spark or the button is deliberately pressed. Once it begins, a power cut leaves a lockout. A run that lowers `--attempts` below the failures so far still gets that one ignition.
+- A flame is proven once it has lasted three seconds without the spark. After `--attempts` ignitions in a row with no proven flame, there's no other until a reset, even if a later run allows more. A power cut during the last one leaves a lockout. A run that lowers `--attempts` below the failures so far still gets one ignition.
 - Short of a reset, attempts come back only a minute after a flame is proven, or when the demand ends a proven burn, even one whose flame has only just gone out. A power cut gives none back.
-- A locked-out boiler has no gas and no spark. Only a deliberate press ends the lockout, and a power cut doesn't. One that begins during the lockout always does, unless there's a false flame.
-- The memory is marked urgent by a lockout for a possible leak or a false flame, and by nothing else. It stays so through resets, power cuts and failed starts, and is cleared just when a flame is proven, after three seconds without the spark. Damage to the memory's file loses the mark.
+- A locked-out boiler has both valves shut and no spark. Only a deliberate press ends the lockout, and a power cut doesn't. Such a press always works if it begins during the lockout, unless a flame is still sensed.
+- A lockout for a possible leak or a false flame makes the boiler urgent, and nothing else does. It stays urgent through resets, power cuts and failed starts, and stops being so just when a flame is proven.
 - Each of the controller's ticks finishes, without a panic.
 
 ### Of the simulated boiler itself
 With any faults at any times (src/airflow.stet, src/holds.stet and src/burner.stet). No fault breaks the two self-checks, the gauge or the photocell, and the proofs rest on that.
 - The spark and the burner's gas follow a full purge with real airflow, and stop when it does. Real airflow is at least 60% of a sound boiler's air pressure.
 - An air switch that's stuck closed stops the start on that tick, from the tick after `fan on` until the shutdown. One that works is never reported as stuck, then or at rest.
-- If a valve's test reaches its last tick, any rise in the real pressure over the inlet's locks out, and so does any fall over the outlet's. Valves that don't leak never fail those comparisons.
-- That finds an inlet that leaks from the start of venting to the end of its test, if the supply stays at one level, at most 75% low, and the outlet isn't stuck shut. It finds an outlet that leaks alone throughout its test, if that begins with at least 4% of full pressure.
+- If a valve's test reaches its last tick, the boiler locks out for any rise in the real pressure during the inlet's test, or any fall during the outlet's. Valves that don't leak never fail those comparisons.
+- A test that gets that far finds an inlet that leaks from the start of venting to the end of its test, if the supply stays at one level, at most 75% low, and the outlet isn't stuck shut. It finds an outlet that leaks alone throughout its test, if that begins with at least 4% of full pressure.
 - Both valves are switched off within the set ticks of the real flame going out, and within three seconds if it never lights.
 - Damp is never taken for a flame. The gas only stays on as the spark stops if the burner is really alight, and a false flame is always a real one or a stuck circuit.
 - A burner that lit is never reported as not lighting, and one that didn't is never reported as a faint flame.
@@ -160,7 +163,8 @@ With any faults at any times (src/airflow.stet, src/holds.stet and src/burner.st
 
 With gas faults that stay as they are (src/leaks.stet):
 - There's no spark and the burner gets no gas if a valve leaks or the gas switch is stuck, unless the inlet leaks while the supply is low. That's for a start in which none of those faults comes or goes once the fan is on.
-- In such a start, a low supply never hides a leaking outlet, even if both valves leak. The supply has to stay at one level, and the inlet mustn't be stuck shut.
+- In such a start, the boiler never lights while the outlet leaks, even if the inlet leaks too and the supply is low. The supply has to stay at one level, and the inlet mustn't be stuck shut.
+- Those two rules say only that it doesn't light. The start may fail for another cause, such as no pressure, with a note that isn't urgent. See "Leaks that it can't see".
 
 With no faults, and any options, demand and memory (src/heating.stet):
 - A boiler that isn't locked out is alight after at most the purge and 30.4 seconds of demand. It stays alight while the demand lasts, until the restart after a day.
@@ -172,27 +176,27 @@ The proofs above watch a controller from outside. These tie them to the command.
 - Each change to the memory is handed to storage, and an attempt is stored before its spark. If storing fails, everything is switched off.
 - Nothing but the driver steps the controller, works the board or stores the memory (src/main.stet). It stores only on a tick, to record a visit or to clear the boiler.
 - As a script plays, the simulated boiler has the controller's outputs, or none without power. The controller has the run's options, and each of its ticks is the one that the proofs are about (src/bench.stet).
-- A new memory counts as stored only once a durable save has returned, and what's saved reads back the same. A file with a wrong checksum is a lockout, and one that can't be read is never taken for a new boiler (src/storage.stet).
+- A new memory counts as stored only once a durable save has returned, and what's saved reads back the same. A file with a wrong checksum is a lockout, and one that's there but can't be read is never taken for a new boiler (src/storage.stet). A link to a missing file can count as no file.
 
 ### Of visits and the desk
 - Recording a visit stores the same attempts, lockout, starts and urgency as were there, and succeeds just when it's stored (src/driver.stet). Whatever the records hold, the controller drives and reports the same, and keeps the rest of its memory the same, through any tick or power cut (src/controller.stet).
 - Whatever is recorded, the list for `Check first` has every part that the diagnosis's table gives for the latest start's failure, and no untried part comes after a tried one (src/advice.stet). Which parts count as tried, and printing the list, are only tested.
-- The desk's list has one job for each flat that it's given, under that flat's name. A job is urgent just when its memory is, and none is below one that isn't (src/desk.stet). Reading the folders and printing the jobs are only tested.
+- The desk's list has one job for each flat that it's given, under that flat's name. A job is urgent just when its boiler is urgent and its folder can be read, and none is below one that isn't (src/desk.stet). Reading the folders and printing the jobs are only tested.
 
 ### Of clearing
-- Whatever clearing stores has the same attempts, lockout and urgency as were there, even if it then fails. It refuses just the boilers that are locked out, and stores nothing for those (src/driver.stet).
-- Any other boiler is cleared unless storing fails, and the memory that's stored then holds nothing of any start or visit (src/driver.stet). Its lists of starts, visits, parts to check first and parts worth a look are all empty (src/advice.stet). Printing the note and the desk's line is only tested.
+- Clearing never changes the attempts, the lockout or the urgency, even if it fails. It refuses a boiler just when that's locked out, and then stores nothing (src/driver.stet).
+- Any other boiler is cleared, unless its memory can't be stored (src/driver.stet). It then has no starts, no visits, no parts to check first and none worth a look (src/advice.stet). Printing the note and the desk's line is only tested.
 
 It's also proved that:
 - Every failure that the controller reports uses up an attempt or locks out, and a tick doesn't allocate (src/controller.stet).
 - Current that's about equal both ways is never taken for a flame (src/flame.stet).
 - No mix of faults makes the simulated boiler panic (src/plant.stet).
-- The ring forgets only its oldest start (src/starts.stet).
+- A new start pushes only the oldest of the eight out of the memory (src/starts.stet).
 
 ## What's only tested
 - Just which supplies hide a leak, which failure any other fault is reported as, that a flame lost during a burn counts as a failure, and that a stuck circuit is recorded once and keeps the fan running.
 - That attempts do come back, and that leakage stops a start.
-- The diagnosis and its wording, that the note says URGENT just when the memory is marked so, that the part which stopped a start is among those to check first, the log, and that the simulated boiler acts as its faults' names say.
+- The diagnosis and its wording, that the note says URGENT just when the boiler is urgent, that the part which stopped a start is among those to check first, the log, and that the simulated boiler acts as its faults' names say.
 - How records are replaced, age and end, and what leaves `Worth a look`, which are compared with a model. The desk's other states, their order and the ends of its lines.
 - That starts and visits after clearing count as a new boiler's do, which is compared with the same model, and that a `clear` that can't be stored puts the history back.
 - Reading a script, that each step does what it says, that the command passes on its options, and its exit codes.
