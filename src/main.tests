@@ -1,7 +1,8 @@
 // These tests run the real main on a simulated machine.
+import file_details
 import server/scenarios {
-  CommandResult, check_all_or_nothing, check_concurrent, read_file, read_file_bytes, run_command,
-  write_file,
+  CommandResult, check_all_or_nothing, check_concurrent, main_host, read_file, read_file_bytes,
+  run_command, write_file,
 }
 
 const dead_igniter = "fault igniter_worn\ndemand on\nwait 3m\n"
@@ -1197,5 +1198,44 @@ test "clearing waits for a running command" with scenarios {
   with_tool(() => {
     mend_air_switch()
     check_concurrent("run flat dead", "clear flat")
+  })
+}
+
+const leak = "fault inlet_leak\ndemand on\nwait 1m\n"
+
+test "every command refuses a memory that isn't an ordinary file, and changes nothing"
+    with scenarios {
+  with_tool(() => {
+    _ = play(leak)
+    locked = read_file_bytes("flat/memory")
+    kind = each("broken link", "link", "link to itself", "pipe", "folder")
+    made = main_host().run_function(() => {
+      io.rename("flat/memory", "flat/kept")
+      match kind {
+        "broken link" => file_details.make_symlink("gone", "flat/memory")
+        "link" => file_details.make_symlink("kept", "flat/memory")
+        "link to itself" => file_details.make_symlink("memory", "flat/memory")
+        "pipe" => file_details.make_pipe("flat/memory", 0o666)
+        else => io.make_folders("flat/memory")
+      }
+
+      io.list("flat")
+    })
+
+    for command in [
+      "desk flat",
+      "notes flat",
+      "run flat heat",
+      "reset flat",
+      "record flat fan sound",
+      "clear flat",
+    ] {
+      outcome = run_command(command)
+      expect outcome.stdout == if command == "desk flat" { "flat: unreadable\n" } else { "" }
+      expect outcome.exit_code == 2 and outcome.stderr.contains("flat/memory")
+    }
+
+    expect main_host().run_function(() => io.list("flat")) == made
+    expect read_file_bytes("flat/kept") == locked
   })
 }
