@@ -34,6 +34,8 @@ Starts, newest first (! marks a poor reading):
 
 The folder holds one boiler's memory: its failed attempts, its lockout, its starts, whether its note is urgent, and the records of visits. After a possible gas leak, the note stays urgent until the boiler has heated again, even if it's reset or cleared. A run begins with the power coming on, no demand and no faults, and ends with a power cut. A simulated year takes about six seconds.
 
+The folder may be a link, but its `memory` has to be an ordinary file. If that's a link, broken or not, or anything else, every command refuses the folder as unreadable, and changes nothing.
+
 | Option of `run` | Range | Default |
 |-|-|-|
 | `--purge`, in ticks | 100 to 6000 | 150 |
@@ -176,7 +178,7 @@ The proofs above watch a controller from outside. These tie them to the command.
 - Each change to the memory is handed to storage, and an attempt is stored before its spark. If storing fails, everything is switched off.
 - Nothing but the driver steps the controller, works the board or stores the memory (src/main.stet). It stores only on a tick, to record a visit or to clear the boiler.
 - As a script plays, the simulated boiler has the controller's outputs, or none without power. The controller has the run's options, and each of its ticks is the one that the proofs are about (src/bench.stet).
-- A new memory counts as stored only once a durable save has returned, and what's saved reads back the same. A file with a wrong checksum is a lockout, and one that's there but can't be read is never taken for a new boiler (src/storage.stet). A link to a missing file can count as no file.
+- A new memory counts as stored only once a durable save has returned, and what's saved reads back the same. A file with a wrong checksum is a lockout, and one that's there but can't be read is never taken for a new boiler (src/storage.stet).
 
 ### Of visits and the desk
 - Recording a visit stores the same attempts, lockout, starts and urgency as were there, and succeeds just when it's stored (src/driver.stet). Whatever the records hold, the controller drives and reports the same, and keeps the rest of its memory the same, through any tick or power cut (src/controller.stet).
@@ -200,7 +202,7 @@ It's also proved that:
 - How records are replaced, age and end, and what leaves `Worth a look`, which are compared with a model. The desk's other states, their order and the ends of its lines.
 - That starts and visits after clearing count as a new boiler's do, which is compared with the same model, and that a `clear` that can't be stored puts the history back.
 - Reading a script, that each step does what it says, that the command passes on its options, and its exit codes.
-- The memory's file: that it's read from where it was saved, that it outlasts kills, power losses and a failing disk, that the checksum notices damage, that an older version's file opens, and that two commands at once take turns.
+- The memory's file: that it's read from where it was saved, that it outlasts kills, power losses and a failing disk, that the checksum notices damage, that an older version's file opens, that a link or a pipe in its place is refused, and that two commands at once take turns.
 
 The ranges of the options are checked at run time, as the command line is read.
 

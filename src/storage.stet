@@ -27,18 +27,17 @@ fn decode(contents: [u8]) -> Memory {
   bytes.try_decode<Memory>(contents[..size]) else Memory.damaged()
 }
 
-// A folder that has no file yet is a new boiler.
+// A folder that has no file yet is a new boiler. A Folder refuses a link, even a broken one, and
+// anything else that isn't an ordinary file.
 fn read_file(folder: Path) -> Memory {
   // A file that's there but can't be read is never taken for a new boiler.
   claim if succeeds {
-    (last io.read(_, _) returned contents and result == decode(contents))
-      or (io.read failed io.Error { reason: :missing, .. } and result.latch == :open(0))
+    (last io.Folder.read(_, _, _) returned contents and result == decode(contents))
+      or (io.Folder.read failed io.Error { reason: :missing, .. } and result.latch == :open(0))
   }
 
-  contents = io.read("{folder}/memory") catch io.Error { reason: :missing, .. } {
-    return Memory.new()
-  }
-
+  opened = io.Folder.open_to_read("{folder}/")
+  contents = opened.read("memory") catch io.Error { reason: :missing, .. } { return Memory.new() }
   decode(contents)
 }
 

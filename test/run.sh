@@ -99,3 +99,12 @@ expect_count 5000 ': ok'
 latin=$(printf 'caf\351')
 expect_exit 2 desk "$latin"
 printf '%s: unreadable\n' "$latin" | cmp - out
+
+# No command waits on a named pipe that's in the memory's place.
+mkdir piped
+mkfifo piped/memory
+for command in 'run piped heat' 'notes piped' 'reset piped' 'record piped fan sound' 'clear piped' \
+  'desk piped'; do
+  expect_exit 2 $command
+  [ -p piped/memory ]
+done
