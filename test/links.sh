@@ -19,3 +19,21 @@ mkdir flat
 ln -s ../leaking flat/script
 same "$("$PROGRAM" run flat flat/script)" "$("$PROGRAM" run other leaking)"
 cmp flat/memory leak/memory
+
+# Whatever stands before it or after it, a folder gets the line that it gets alone.
+mkdir block/flat-2 block/moved
+ln -s flat-1 block/twice
+ln -s "$PWD/flat" block/absolute
+ln -s ../gone block/broken
+ln -s .. block/up
+ln -s block estate
+ln -s ../../gone/memory block/moved/memory
+folders='. leak leak/memory block block/* block/up/leak block/flat-2/../flat-1 estate estate/flat-1'
+for folder in $folders; do
+  alone=$("$PROGRAM" desk "$folder" 2> /dev/null || true)
+  for other in $folders; do
+    for pair in "$other $folder" "$folder $other"; do
+      same "$("$PROGRAM" desk $pair 2> /dev/null | grep -Fx -m 1 -- "$alone")" "$alone"
+    done
+  done
+done
