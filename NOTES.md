@@ -18,6 +18,7 @@
 12. The desk's list has every folder that it was given, and no urgent boiler is below one that isn't.
 13. Clearing never ends a lockout, and never gives an attempt back.
 14. Once a boiler is cleared, no earlier start or visit is listed in its note, or counts toward any part.
+15. A folder's line on the desk's list doesn't depend on the other arguments.
 
 ## Other rules
 - A start takes 3 s at rest, up to 5 s each for the fan and the air switch, 14 s for the valve tests, the purge, 0.5 s of spark, up to 3 s of gas and spark, and 3 s of unbroken flame without the spark.

@@ -34,7 +34,7 @@ Starts, newest first (! marks a poor reading):
 
 The folder holds one boiler's memory: its failed attempts, its lockout, its starts, whether its note is urgent, and the records of visits. After a possible gas leak, the note stays urgent until the boiler has heated again, even if it's reset or cleared. A run begins with the power coming on, no demand and no faults, and ends with a power cut. A simulated year takes about six seconds.
 
-The folder may be a link, but its `memory` has to be an ordinary file. If that's a link, broken or not, or anything else, every command refuses the folder as unreadable, and changes nothing.
+A folder or a script may be a link to anywhere, and a command writes only in the boiler's folder. Its `memory` has to be an ordinary file. If that's a link, broken or not, or anything else, every command refuses the folder as unreadable, and changes nothing.
 
 | Option of `run` | Range | Default |
 |-|-|-|
@@ -199,7 +199,7 @@ It's also proved that:
 - Just which supplies hide a leak, which failure any other fault is reported as, that a flame lost during a burn counts as a failure, and that a stuck circuit is recorded once and keeps the fan running.
 - That attempts do come back, and that leakage stops a start.
 - The diagnosis and its wording, that the note says URGENT just when the boiler is urgent, that the part which stopped a start is among those to check first, the log, and that the simulated boiler acts as its faults' names say.
-- How records are replaced, age and end, and what leaves `Worth a look`, which are compared with a model. The desk's other states, their order and the ends of its lines.
+- How records are replaced, age and end, and what leaves `Worth a look`, which are compared with a model. The desk's other states, their order, the ends of its lines, and that a folder's line doesn't depend on the other arguments.
 - That starts and visits after clearing count as a new boiler's do, which is compared with the same model, and that a `clear` that can't be stored puts the history back.
 - Reading a script, that each step does what it says, that the command passes on its options, and its exit codes.
 - The memory's file: that it's read from where it was saved, that it outlasts kills, power losses and a failing disk, that the checksum notices damage, that an older version's file opens, that a link or a pipe in its place is refused, and that two commands at once take turns.
