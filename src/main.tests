@@ -1,5 +1,6 @@
 // These tests run the real main on a simulated machine.
 import file_details
+import sim
 import server/scenarios {
   CommandResult, check_all_or_nothing, check_concurrent, main_host, read_file, read_file_bytes,
   run_command, write_file,
@@ -1237,5 +1238,43 @@ test "every command refuses a memory that isn't an ordinary file, and changes no
 
     expect main_host().run_function(() => io.list("flat")) == made
     expect read_file_bytes("flat/kept") == locked
+  })
+}
+
+// What something else, which ignores the lock, does to the folder `flat`.
+type Meddling = move_aside | remove | copy_in
+
+// Each way leaves that memory in `flat`.
+fn meddle(how: Meddling, contents: [u8]) {
+  main_host().run_function(() => {
+    match how {
+      :move_aside => io.rename("flat", "aside")
+      :remove => io.remove_tree("flat")
+      :copy_in => {}
+    }
+  })
+
+  write_file("flat/memory", contents)
+}
+
+fn leak_memory() -> List<u8> {
+  _ = run_command("run leak -", input: leak)
+  read_file_bytes("leak/memory") else panic("it was just saved")
+}
+
+test "a run stops, and doesn't erase a lockout that's put in its boiler's place" with scenarios {
+  with_tool(() => {
+    locked = leak_memory()
+    how = each(Meddling.all)
+    (outcome, _) = sim.pause_at_file_operation(
+      40,
+      1m,
+      () => play("demand on\n" + "wait 2m\npower off\npower on\n".repeat(5)),
+      _ => meddle(how, locked),
+    )
+
+    expect run_command("desk flat").stdout == "flat: URGENT, check inlet_valve\n"
+    expect outcome.exit_code == 3 and outcome.stdout.contains("igniter on")
+    expect outcome.stderr.starts_with("boiler: shut down, as the memory can't be stored: \"flat/")
   })
 }
