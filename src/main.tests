@@ -1278,3 +1278,61 @@ test "a run stops, and doesn't erase a lockout that's put in its boiler's place"
     expect outcome.stderr.starts_with("boiler: shut down, as the memory can't be stored: \"flat/")
   })
 }
+
+// Starts `flat` with that memory, and puts the lockout there before each of the command's file
+// operations in turn. Returns how the command ended each time, and the memory that it left.
+fn meddle_throughout(
+  command: Str,
+  earlier: [u8],
+  how: Meddling,
+  locked: [u8],
+) -> List<(CommandResult, List<u8>?)> {
+  var endings = List<(CommandResult, List<u8>?)>()
+  loop {
+    main_host().run_function(() => io.remove_tree("aside"))
+    meddle(:remove, earlier)
+    (outcome, meddled) = sim.pause_at_file_operation(
+      endings.size + 1,
+      1m,
+      () => run_command(command),
+      _ => meddle(how, locked),
+    )
+
+    if meddled is none { return endings }
+    endings.push((outcome, read_file_bytes("flat/memory")))
+  }
+}
+
+test "whenever a lockout is put in the folder, no command overwrites it unread" with scenarios {
+  with_tool(() => {
+    write_file("spark", "demand on\nwait 45s\n")
+    (script, command) = each(
+      ("heat", "run flat spark"),
+      ("dead", "reset flat"),
+      ("heat", "record flat fan sound"),
+      ("heat", "clear flat"),
+    )
+    _ = run_command("run flat {script}")
+    earlier = read_file_bytes("flat/memory") else panic("it was just saved")
+    undisturbed = run_command(command)
+
+    locked = leak_memory()
+    write_file("flat/memory", locked)
+    informed = (run_command(command), read_file_bytes("flat/memory"))
+
+    how = each(Meddling.all)
+    var fates = meddle_throughout(command, earlier, how, locked).map(((outcome, left)) => {
+      if (outcome, left) == informed { return "read" }
+      if left != locked { return "lost" }
+      if outcome == undisturbed { return "came after" }
+      expect outcome.exit_code == 3 and outcome.stderr.contains("can't be stored: \"flat/")
+      "refused"
+    })
+
+    // README.md's limit is a change between a save's last read of the file and its rename. Closing
+    // the file, looking up its name and the rename are three operations.
+    expect fates.count(fate => fate == "lost") <= if how == :copy_in { 3 } else { 0 }
+    fates.dedup()
+    expect fates.join(", ") is "read, refused, came after" | "read, refused, lost, came after"
+  })
+}
