@@ -19,6 +19,7 @@
 13. Clearing never ends a lockout, and never gives an attempt back.
 14. Once a boiler is cleared, no earlier start or visit is listed in its note, or counts toward any part.
 15. A folder's line on the desk's list doesn't depend on the other arguments.
+16. A command never overwrites a lockout that it hasn't read, short of the instant that README.md gives.
 
 ## Other rules
 - A start takes 3 s at rest, up to 5 s each for the fan and the air switch, 14 s for the valve tests, the purge, 0.5 s of spark, up to 3 s of gas and spark, and 3 s of unbroken flame without the spark.

@@ -54,6 +54,16 @@ A script has one step on each line, and `#` begins a comment. Name it as `-` to 
 
 The exit code is 0, or 1 if the boiler is left locked out. It's 2 for a wrong option or script, or a file that can't be read, and 3 if the memory couldn't be stored, which shuts the boiler down.
 
+### If something else changes the folder
+Commands take turns, but `mv`, `cp` or a restored backup doesn't wait for them. So each save first checks that the folder is still the one that the command opened, and that `memory` holds just what the command last read or saved. If not, it stores nothing, gives the reason and exits with 3. So does a command that would change the boiler, if its folder is replaced while it waits for its turn. `notes` and `desk` read the new folder.
+
+There are three times when a change isn't noticed:
+- **In the instant between that check and the rename that ends the save.** A `memory` that's put there then is overwritten, even if it's a lockout. So is what's written later by a program that already had the old file open, and hadn't changed it yet. A folder that's replaced in that instant is safe, since the save goes to the old one.
+- After a command's last save, or if it has nothing new to save. It overwrites nothing, but what it prints and its exit code are about the boiler that it read.
+- If the change is undone before the next save.
+
+To be safe at any moment, take the folder's lock, as in `flock flat cp backup/memory flat/`.
+
 ## From the first call to the repair
 A tenant reports no heat. The flue is blocked, which looks just like a faulty air switch.
 
@@ -136,7 +146,7 @@ A leak that shows in no check is accepted, and the note isn't urgent. These figu
 A leak that begins after its valve's test, or that a change in the supply masks during it, may be left for the next start. Until then the boiler can heat, which ends an urgent note.
 
 ## What's proved
-The rules about lockouts, attempts and urgency assume that nothing else touches the boiler's folder. Deleting its `memory` file makes it a new boiler, and damage to the file loses the urgency. If the folder is replaced during a run, that run can overwrite the new one's lockout (REVIEWS.md).
+The rules about lockouts, attempts and urgency assume that nothing else touches the boiler's folder. Deleting its `memory` file makes it a new boiler, and damage to the file loses the urgency.
 
 ### For any sensor readings
 These hold with power cuts between any two ticks, and any options in each run (src/safety.stet). They're about what the sensors say and what the controller switches, so a valve that's shut may still leak.
@@ -179,6 +189,7 @@ The proofs above watch a controller from outside. These tie them to the command.
 - Nothing but the driver steps the controller, works the board or stores the memory (src/main.stet). It stores only on a tick, to record a visit or to clear the boiler.
 - As a script plays, the simulated boiler has the controller's outputs, or none without power. The controller has the run's options, and each of its ticks is the one that the proofs are about (src/bench.stet).
 - A new memory counts as stored only once a durable save has returned, and what's saved reads back the same. A file with a wrong checksum is a lockout, and one that's there but can't be read is never taken for a new boiler (src/storage.stet).
+- A save replaces the file only after it has read it again, and found it as the command expects, and has checked the folder (src/storage.stet). That the check tells one folder from another, and that nothing slow comes between it and the rename, are only tested.
 
 ### Of visits and the desk
 - Recording a visit stores the same attempts, lockout, starts and urgency as were there, and succeeds just when it's stored (src/driver.stet). Whatever the records hold, the controller drives and reports the same, and keeps the rest of its memory the same, through any tick or power cut (src/controller.stet).

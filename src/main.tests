@@ -1169,8 +1169,8 @@ test "whichever sync fails, even after the file is replaced, the history stays" 
     uncleared = read_file_bytes("flat/memory")
 
     // The folder is synced as it's opened. Then the new file is, and the folder after the rename.
-    (sync, exit_code) = each((1, 2), (2, 3), (3, 3))
-    fault = "error(Disk.sync_yielding, {sync}, failed(other))"
+    (sync, exit_code) = each(("sync_yielding, 1", 2), ("sync, 1", 3), ("sync_yielding, 2", 3))
+    fault = "error(Disk.{sync}, failed(other))"
     outcome = simulate(replay: fault, () => run_command("clear flat"))
     expect outcome.exit_code == exit_code and outcome.stdout == "" and outcome.stderr != ""
     expect read_file_bytes("flat/memory") == uncleared
@@ -1334,5 +1334,19 @@ test "whenever a lockout is put in the folder, no command overwrites it unread" 
     expect fates.count(fate => fate == "lost") <= if how == :copy_in { 3 } else { 0 }
     fates.dedup()
     expect fates.join(", ") is "read, refused, came after" | "read, refused, lost, came after"
+  })
+}
+
+test "the desk lists a folder that's replaced before it has been read as it now is" with scenarios {
+  with_tool(() => {
+    _ = run_command("run flat dead")
+    earlier = read_file_bytes("flat/memory") else panic("it was just saved")
+    endings = meddle_throughout("desk flat", earlier, each(:move_aside, :remove), leak_memory())
+
+    // Its last operation comes after it has looked.
+    expect endings.size > 1
+    for (outcome, _) in endings[..endings.size - 1] {
+      expect outcome.stdout == "flat: URGENT, check inlet_valve\n"
+    }
   })
 }

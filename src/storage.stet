@@ -1,10 +1,13 @@
 // Keeps a boiler's memory in a file, in a folder of its own, in place of an EEPROM.
 import bytes
 import crc
+import file_changes { PendingFile }
 import io
-import ./driver { Eeprom }
+import system { OpenFile }
+import ./driver { Eeprom, NotStored }
 import ./memory { Memory }
 
+const file_name = "memory"
 const checksum_size = 4
 
 fn encode(memory: Memory) -> List<u8> {
@@ -27,47 +30,107 @@ fn decode(contents: [u8]) -> Memory {
   bytes.try_decode<Memory>(contents[..size]) else Memory.damaged()
 }
 
-// A folder that has no file yet is a new boiler. A Folder refuses a link, even a broken one, and
-// anything else that isn't an ordinary file.
-fn read_file(folder: Path) -> Memory {
-  // A file that's there but can't be read is never taken for a new boiler.
+// A Folder refuses a link, even a broken one, and anything else that isn't an ordinary file.
+fn read_file(folder: io.Folder) -> List<u8>? {
+  // A file that's there but can't be read is never taken for a missing one.
   claim if succeeds {
-    (last io.Folder.read(_, _, _) returned contents and result == decode(contents))
-      or (io.Folder.read failed io.Error { reason: :missing, .. } and result.latch == :open(0))
+    (last io.Folder.read(_, _, _) returned contents and result == contents)
+      or (io.Folder.read failed io.Error { reason: :missing, .. } and result is none)
   }
 
-  opened = io.Folder.open_to_read("{folder}/")
-  contents = opened.read("memory") catch io.Error { reason: :missing, .. } { return Memory.new() }
-  decode(contents)
+  folder.read(file_name) catch io.Error { reason: :missing, .. } { none }
+}
+
+// A folder that has no file yet is a new boiler.
+fn memory_in(file: List<u8>?) -> Memory {
+  claim if file is some(contents) { result == decode(contents) } else { result.latch == :open(0) }
+
+  if file is some(contents) { decode(contents) } else { Memory.new() }
+}
+
+// An open folder and its lock stay with the same files, even if another folder takes their name.
+fn is_still_at(folder: io.Folder, path: Path) -> Bool {
+  io.stat(path) is some(named) and folder.stat() is some(opened) and named.is_same_file(opened)
 }
 
 // Reads the memory, once no other command is running this boiler.
-pub fn read(folder: Path) -> Memory {
-  // `io.lock` would need the right to write there, which `desk` doesn't have.
-  _lock = io.Folder.open_to_read("{folder}/").lock(shared: true)
-  read_file(folder)
+pub fn read(path: Path) -> Memory {
+  loop {
+    // `io.lock` would need the right to write there, which `desk` doesn't have.
+    folder = io.Folder.open_to_read("{path}/")
+    _lock = folder.lock(shared: true)
+    file = read_file(folder)
+    if is_still_at(folder, path) { return memory_in(file) }
+  }
 }
 
 // The sole right to run a boiler. Two commands at once could each spend the same attempts.
 pub type Storage {
-  folder: Path,
+  path: Path,
+  folder: io.Folder,
   _lock: io.Lock,
   pub readonly memory: Memory,
-  is_in_doubt: Bool = false,  // The last save failed, but may have replaced the file.
+
+  // What the file holds unless something else has changed it. There's more than one after a save
+  // that failed, but may have replaced the file.
+  expected: List<List<u8>?>,
 }
 
-pub fn Storage.open(folder: Path) -> Storage {
+pub fn Storage.open(path: Path) -> Storage {
   // The memory is read under the lock, so no other command can change it meanwhile.
-  claim before read_file(_) { io.lock returned _ }
+  claim before read_file(_) { io.Folder.lock returned _ }
   claim if succeeds {
-    last read_file(folder) returned memory and result.memory == memory
+    last read_file(_) returned file
+      and result.memory == memory_in(file)
+      and result.expected == [file]
   }
 
-  lock = io.lock("{folder}/")
+  folder = io.Folder.open_to_edit("{path}/")
+  lock = folder.lock()
 
   // An earlier command may have been stopped between renaming the file and syncing the folder.
-  io.sync(folder)
-  Storage { folder, _lock: lock, memory: read_file(folder) }
+  folder.sync()
+  file = read_file(folder)
+  if not is_still_at(folder, path) { fail NotStored { reason: "{folder.error("", :changed)}" } }
+  Storage { path, folder, _lock: lock, memory: memory_in(file), expected: [file] }
+}
+
+// Saves as `io.save` does, unless something that ignores the lock has replaced the folder or
+// changed the file. That's checked after the slow sync, so that the rename follows at once.
+fn Storage.save(edit self, contents: [u8]) {
+  // The file is only replaced once it has been read again, and found as this command left it.
+  claim before PendingFile.commit_unsynced(_) {
+    last is_still_at(_, _) returned true
+      and last read_file(_) returned found
+      and (old @expected).has(found)
+  }
+
+  // The contents are durable before the rename, and the rename is before this succeeds.
+  claim before OpenFile.sync(_) {
+    last OpenFile.write_at(_, 0, written) returned _ and written == contents
+  }
+
+  claim before PendingFile.commit_unsynced(_) { OpenFile.sync returned _ }
+  claim before io.Folder.sync(_, _) { PendingFile.commit_unsynced returned _ }
+  claim if succeeds { io.Folder.sync returned _ and @expected == [contents] }
+
+  options = file_changes.SaveOptions { mode: 0o666 }
+  file_changes.with_uncommitted_file_in(@folder, file_name, options, pending => {
+    {
+      pending.file.write_at(0, contents)
+      pending.file.sync()
+    } catch reason {
+      fail @folder.error(file_name, reason)
+    }
+
+    if not is_still_at(@folder, @path) { fail @folder.error("", :changed) }
+    if not @expected.has(read_file(@folder)) { fail @folder.error(file_name, :changed) }
+    @expected.push(copy contents)
+    pending.commit_unsynced()
+  })
+
+  @folder.sync()
+  @expected = [copy contents]
 }
 
 pub Storage is Eeprom {
@@ -80,13 +143,11 @@ pub Storage is Eeprom {
   fn store(edit self, memory: Memory) -> Eeprom.store {
     // It's done only if the memory is already there, or has been saved in a form that reads back.
     claim @memory == if result == :done { memory } else { old @memory }
-    claim if result == :done and memory != old @memory { io.save returned _ }
-    claim before io.save(_, contents, durable) { decode(contents) == memory and durable }
+    claim if result == :done and memory != old @memory { Storage.save returned _ }
+    claim before Storage.save(_, contents) { decode(contents) == memory }
 
-    if memory == @memory and not @is_in_doubt { return :done }
-    @is_in_doubt = true
-    io.save("{@folder}/memory", encode(memory)) catch e { return :failed("{e}") }
-    @is_in_doubt = false
+    if memory == @memory and @expected.size == 1 { return :done }
+    @save(encode(memory)) catch e { return :failed("{e}") }
     @memory = memory
     :done
   }

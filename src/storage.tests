@@ -1,4 +1,5 @@
 import codec
+import file_details
 import system { FakeDisk }
 import ./starts { Start }
 
@@ -39,6 +40,44 @@ test "a stored lockout outlasts a power cut" with Fs, Disk, FileInfo, FileContro
   with Eeprom = Storage.open("flat") { expect Eeprom.store(locked_memory()) == :done }
   Disk.restart(each(0..10))
   expect read("flat") == locked_memory()
+}
+
+test "a save stores nothing after any change to the file, or to the folder that has its name"
+    with Fs, Disk, FileInfo, FileControl = FakeDisk.new() {
+  io.make_folders("flat")
+  io.save("flat/memory", "rubbish")
+  var storage = Storage.open("flat")
+  match each("damaged again", "removed", "linked", "moved", "copied") {
+    "damaged again" => io.save("flat/memory", "garbage")
+    "removed" => io.remove("flat/memory")
+    "linked" => {
+      io.rename("flat/memory", "flat/kept")
+      file_details.make_symlink("kept", "flat/memory")
+    }
+    "moved" => io.rename("flat", "aside")
+    else => {
+      io.rename("flat", "aside")
+      io.make_folders("flat")
+      io.copy_file("aside/memory", "flat/memory")
+    }
+  }
+
+  files = copy Fs.files
+  expect storage.store(Memory.new()) is :failed(_)
+  expect Fs.files == files
+}
+
+test "putting a memory back after a failed save doesn't overwrite a lockout"
+    with Fs, Disk, FileInfo, FileControl = FakeDisk.new() {
+  io.make_folders("flat")
+  var storage = Storage.open("flat")
+  Disk.sync_yielding.answer_next(:failed(:other))
+  expect storage.store(Memory.damaged()) is :failed(_)
+  expect Fs.files.has("flat/memory")
+
+  io.save("flat/memory", encode(locked_memory()))
+  expect storage.store(Memory.new()) is :failed(_)
+  expect io.read("flat/memory") == encode(locked_memory())
 }
 
 test "a memory that the first version wrote still opens" {

@@ -14,6 +14,12 @@ ln -s ../leak block/flat-1
 same "$("$PROGRAM" desk block block/flat-1)" 'block/flat-1: URGENT, check inlet_valve
 block: ok'
 
+# A linked folder isn't taken for one that has been replaced.
+mkdir elsewhere
+ln -s ../elsewhere block/flat-3
+same "$("$PROGRAM" record block/flat-3 fan sound)" 'Recorded.'
+[ -f elsewhere/memory ]
+
 # A script in the boiler's own folder may be a link.
 mkdir flat
 ln -s ../leaking flat/script
