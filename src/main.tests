@@ -1350,3 +1350,86 @@ test "the desk lists a folder that's replaced before it has been read as it now 
     }
   })
 }
+
+const possible_leak =
+  "Possible leak: pressure rose between the shut valves (inlet_valve, gas_switch).\n"
+
+// The inlet leaks, the boiler is reset, and then its fan fails a start.
+fn hide_leak() {
+  stdout = """
+    0:00:00.0  powered up: clearing the flue
+    0:00:00.0  > fault inlet_leak
+    0:00:00.0  > demand on
+    0:00:10.0  standing by
+    0:00:10.1  checking that the sensors are at rest
+    0:00:13.1  fan on
+    0:00:14.9  fan up to speed
+    0:00:15.5  airflow proven: outlet valve open, to vent
+    0:00:18.5  testing the inlet valve
+    0:00:19.1  LOCKED OUT: pressure rose between the shut valves
+    0:00:29.1  waiting for a reset
+    0:01:00.0  > demand off
+    0:01:00.0  > button down
+    0:01:03.0  > button up
+    0:01:03.1  reset
+    0:01:03.1  > fault fan_worn
+    0:01:03.1  > demand on
+    0:01:03.2  checking that the sensors are at rest
+    0:01:06.2  fan on
+    0:01:11.2  attempt 1 of 3 failed: the fan wasn't up to speed
+
+    """
+  steps = "{leak}demand off\nbutton down\nwait 3s\nbutton up\nwait 1\n"
+  expect play("{steps}fault fan_worn\ndemand on\nwait 10s\n") == CommandResult { stdout }
+}
+
+test "an urgent note and the desk name the valve, however many starts fail for another cause"
+    with scenarios {
+  with_tool(() => {
+    hide_leak()
+    rest = """
+      Not locked out, but 1 attempt has failed.
+
+      Check first, in this order:
+      1. fan
+         - the fan wasn't up to speed
+      2. control board
+         - the fan wasn't up to speed
+
+      Worth a look:
+      1. inlet gas valve
+         - pressure rose between the shut valves
+
+      Starts, newest first (! marks a poor reading):
+           fan      air      gas    light    flame  leakage  result
+             -        -        -        -        -   0.0 µA  the fan wasn't up to speed
+         1.8 s    0.6 s        -        -        -   0.0 µA  pressure rose between the shut valves (lockout)
+
+      """
+    expect run_command("notes flat") == CommandResult { stdout: was_reset + possible_leak + rest }
+
+    ending = " (possible leak: inlet_valve, gas_switch)\n"
+    expect run_command("desk flat") == CommandResult { stdout: "flat: URGENT, check fan{ending}" }
+
+    // These push the leak out of the ring, and no record moves or hides its parts.
+    for _ in 0..3 {
+      _ = run_command("reset flat")
+      _ = run_command("run flat dead")
+    }
+
+    _ = run_command("record flat inlet_valve sound")
+    _ = run_command("record flat igniter mended")
+    expect run_command("notes flat").stdout.starts_with("{was_reset}{possible_leak}LOCKED OUT")
+    expect run_command("desk flat").stdout == "flat: URGENT, try a start{ending}"
+  })
+}
+
+test "an urgent boiler isn't cleared" with scenarios {
+  with_tool(() => {
+    hide_leak()
+    urgent = read_file_bytes("flat/memory")
+    expect run_command("clear flat")
+      == CommandResult { exit_code: 1, stdout: "It's urgent, so nothing was cleared.\n" }
+    expect read_file_bytes("flat/memory") == urgent
+  })
+}
