@@ -125,9 +125,9 @@ pub fn clear_history() -> Bool {
       and stored.is_urgent() == loaded.is_urgent()
   }
 
-  // It refuses just the boilers that are locked out, and stores nothing for those.
+  // It refuses just the boilers that are locked out or urgent, and stores nothing for those.
   claim last Eeprom.load() returned loaded
-    and if loaded.is_locked() {
+    and if loaded.is_locked() or loaded.is_urgent() {
       succeeds and not result and Eeprom.store never called
     } else {
       fails or result

@@ -1,4 +1,6 @@
+import ./desk { Flat }
 import ./starts { Failure }
+import ./visits { Outcome }
 
 const sound = Start {
   fan_ticks: 18,
@@ -148,4 +150,67 @@ test "a boiler with no starts can have visits" {
   memory.record_visit(:wiring, :sound)
   expect write(memory)
     == "Ready to heat.\n\nVisits, newest first:\n- wiring: sound\n\nNo starts are on record.\n"
+}
+
+table leak_parts(failure: Failure) -> Str? {
+  :wont_vent   => "gas_switch, outlet_valve, inlet_valve"
+  :inlet_leak  => "inlet_valve, gas_switch"
+  :wasnt_empty => "inlet_valve, outlet_valve, gas_switch"
+  :outlet_leak => "outlet_valve, gas_switch"
+  :false_flame => "control_board, inlet_valve, outlet_valve"
+  else         => none
+}
+
+// `leak` is the latest urgent failure since the boiler last heated, and `latest` the latest of all.
+fn check_leak_is_named(memory: Memory, leak: Failure?, latest: Failure?) {
+  note = write(memory)
+  job = desk.write([Flat { folder: "flat", memory }])
+  is_hidden = leak is not none and latest != leak
+  expect note.contains("Possible leak") == is_hidden and job.contains("possible leak") == is_hidden
+
+  cause = leak else return
+  names = leak_parts(cause) else panic("it's urgent")
+  if is_hidden {
+    expect note.lines()[1] == "Possible leak: {cause.symptom} ({names})."
+    expect job.ends_with(" (possible leak: {names})\n")
+  } else {
+    for name in names.split(',') {
+      part = Part.from_name(name.trim()) else panic("it's a part")
+      expect note.cut_text("Worth a look").0.contains(". {part.title}\n")
+    }
+  }
+}
+
+type Step = failed(Start, Failure) | heat | reset | record(Part, Outcome?)
+type Repeats = Int where 1 <= it <= 9  // So that a leak can leave the ring.
+
+test "whatever follows a possible leak, the note names all of its parts until the boiler heats" (
+  steps: List<(Step, Repeats)>,
+) {
+  first = each(Failure.all.filter(failure => leak_parts(failure) is not none))
+  var memory = Memory.new(), leak: Failure? = first, latest: Failure? = first
+  memory.record_failure(sound, first, 3)
+  for (step, repeats) in steps {
+    for _ in 0..repeats {
+      match step {
+        :failed(start, failure) => {
+          // Only a false flame can come during a lockout.
+          if memory.is_locked() and failure != :false_flame { memory.reset() }
+          memory.record_failure(start, failure, 3)
+          latest = failure
+          if leak_parts(failure) is not none { leak = failure }
+        }
+        :heat => {
+          memory.reset()
+          memory.clear_leak()
+          memory.record_success(sound)
+          leak = none
+        }
+        :reset => memory.reset()
+        :record(part, outcome) => memory.record_visit(part, outcome)
+      }
+    }
+
+    check_leak_is_named(memory, leak, latest)
+  }
 }
