@@ -1,7 +1,7 @@
 # Notes
 
 ## Open questions
-- Should `clear` refuse a boiler that was reset after a possible gas leak, and hasn't heated since? Its ticket says that a cleared boiler's note reads as a new one's and that the desk lists it as `ok`, but rule 9 keeps that note urgent. For now `clear` forgets the starts and visits, prints `Cleared.` and exits with 0, and the boiler stays `URGENT` until it heats. Its note then no longer names the valve. Refusing would keep that.
+None.
 
 ## Rules that must always hold
 1. Whatever faults a script gives, and whenever, the spark and the burner's gas follow a full purge with real airflow, and stop when it does.
@@ -49,5 +49,5 @@
 - A part is tried if it's recorded as sound, or if it was mended and there have been starts since, none of them good. A good start still counts once it has left the table.
 - Records don't change how parts are ranked. Afterwards, tried parts move to the end of `Check first`, in the order that they had, and gain the clue `already tried`. A recorded part leaves `Worth a look` unless one of its clues comes from a start after its record, and then it keeps them all.
 - `desk` has a line for each argument, even one that's repeated. An empty one, or `-`, is `unreadable`, since `notes` refuses it. It waits for one folder at a time.
-- A boiler that's cleared while its note is urgent keeps the line that says it was reset, in place of `Ready to heat.` or above its failed attempts. Until its next start it has no part to check, so the desk's line is just `URGENT`.
+- A boiler that an earlier version cleared while it was urgent is still urgent. Until its next start it has no part to check, so the desk's line is just `URGENT`.
 - If a save fails, `clear` saves the old memory again, since the file may already have been replaced. Only if the disk fails then too can it exit with 3 and leave the boiler cleared.

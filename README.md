@@ -32,7 +32,7 @@ Starts, newest first (! marks a poor reading):
    1.8 s    0.6 s    0.5 s    0.4 s   4.8 µA   0.0 µA  heated
 ```
 
-The folder holds one boiler's memory: its failed attempts, its lockout, its starts, whether its note is urgent, and the records of visits. After a possible gas leak, the note stays urgent until the boiler has heated again, even if it's reset or cleared. A run begins with the power coming on, no demand and no faults, and ends with a power cut. A simulated year takes about six seconds.
+The folder holds one boiler's memory: its failed attempts, its lockout, its starts, whether its note is urgent, and the records of visits. After a possible gas leak, the note stays urgent until the boiler has heated again, even if it's reset. A run begins with the power coming on, no demand and no faults, and ends with a power cut. A simulated year takes about six seconds.
 
 A folder or a script may be a link to anywhere, and a command writes only in the boiler's folder. Its `memory` has to be an ordinary file. If that's a link, broken or not, or anything else, every command refuses the folder as unreadable, and changes nothing.
 
@@ -121,7 +121,7 @@ No starts are on record.
 `clear FOLDER` forgets the boiler's starts and its records of visits, so that its note reads as a new boiler's and the desk lists it as `ok`. It exits as `reset` does.
 - A boiler that's locked out has to be reset first, even if that's for a damaged memory. Until then `clear` changes nothing, and exits with 1.
 - Failed attempts still count toward a lockout, and the note still says how many there are.
-- A boiler that was reset after a possible gas leak stays `URGENT` until it has heated, though its starts and visits are forgotten. So let it heat before you clear it.
+- A boiler that was reset after a possible gas leak has to heat first. Until then `clear` changes nothing, prints `It's urgent, so nothing was cleared.` and exits with 1.
 
 `desk FOLDER...` changes nothing, and prints each folder with the first state that fits. Lines come in this order, and ties as given.
 
@@ -134,7 +134,7 @@ No starts are on record.
 | `watch` | A part is worth a look. The line ends with `check` and the first such part. |
 | `ok` | None of those. |
 
-An `URGENT`, `no heat` or `failing` line ends with `try a start` if a part to check first was mended with no start since. Otherwise it ends with `check` and the first of those parts, or `recheck` if even that one is tried. An `URGENT` boiler that has just been cleared has no such part, so its line ends there. The exit code is 2 if no folder is given or any is unreadable, or else 1 if any is locked out, or else 0.
+An `URGENT`, `no heat` or `failing` line ends with `try a start` if a part to check first was mended with no start since. Otherwise it ends with `check` and the first of those parts, or `recheck` if even that one is tried. The exit code is 2 if no folder is given or any is unreadable, or else 1 if any is locked out, or else 0.
 
 ## Leaks that it can't see
 A leak that shows in no check is accepted, and the note isn't urgent. These figures are for a new boiler with a steady supply.
@@ -197,7 +197,7 @@ The proofs above watch a controller from outside. These tie them to the command.
 - The desk's list has one job for each flat that it's given, under that flat's name. A job is urgent just when its boiler is urgent and its folder can be read, and none is below one that isn't (src/desk.stet). Reading the folders and printing the jobs are only tested.
 
 ### Of clearing
-- Clearing never changes the attempts, the lockout or the urgency, even if it fails. It refuses a boiler just when that's locked out, and then stores nothing (src/driver.stet).
+- Clearing never changes the attempts, the lockout or the urgency, even if it fails. It refuses a boiler just when that's locked out or urgent, and then stores nothing (src/driver.stet).
 - Any other boiler is cleared, unless its memory can't be stored (src/driver.stet). It then has no starts, no visits, no parts to check first and none worth a look (src/advice.stet). Printing the note and the desk's line is only tested.
 
 It's also proved that:

@@ -116,7 +116,7 @@ pub fn record_visit(part: Part, outcome: Outcome?) {
 }
 
 // Forgets the starts and the visits while no controller is running. It returns false, and changes
-// nothing, if the boiler is locked out.
+// nothing, if the boiler is locked out or urgent.
 pub fn clear_history() -> Bool {
   // Even if it fails, it ends no lockout, gives no attempt back and hides no possible leak.
   claim before Eeprom.store(stored) {
@@ -140,7 +140,7 @@ pub fn clear_history() -> Bool {
   }
 
   uncleared = Eeprom.load()
-  if uncleared.is_locked() { return false }
+  if uncleared.is_locked() or uncleared.is_urgent() { return false }
   var memory = copy uncleared
   memory.clear_history()
   store_or_fail(memory) catch error {

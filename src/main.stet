@@ -109,8 +109,14 @@ fn clear(folder: Path) -> u8 {
     driver.clear_history() catch error { return report_not_stored(error) }
   }
 
-  Console.print(if is_cleared { "Cleared." } else { "It's locked out, so nothing was cleared." })
-  exit_code(eeprom.memory)
+  if not is_cleared {
+    state = if eeprom.memory.is_locked() { "locked out" } else { "urgent" }
+    Console.print("It's {state}, so nothing was cleared.")
+    return 1
+  }
+
+  Console.print("Cleared.")
+  0
 }
 
 fn list_jobs(folders: [cli.Setting]) -> u8 {

@@ -1126,16 +1126,16 @@ test "a lockout has to be reset before clearing, even a damaged memory's" with s
   })
 }
 
-test "a leak's note stays urgent through clearing, until the boiler heats" with scenarios {
+test "a leak can't be cleared until the boiler heats" with scenarios {
   with_tool(() => {
     mend_leak()
     expect run_command("clear leak") == not_cleared
     _ = run_command("reset leak")
-    expect run_command("clear leak") == cleared
-    expect run_command("notes leak") == CommandResult { stdout: was_reset + no_starts }
-    expect run_command("desk leak") == CommandResult { stdout: "leak: URGENT\n" }
+    expect run_command("clear leak").exit_code == 1
+    expect run_command("desk leak") == CommandResult { stdout: "leak: URGENT, try a start\n" }
 
     _ = run_command("run leak heat")
+    expect run_command("clear leak") == cleared
     expect run_command("desk leak") == CommandResult { stdout: "leak: ok\n" }
   })
 }

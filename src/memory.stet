@@ -66,8 +66,8 @@ pub spec fn Memory.has_no_history(self) -> Bool {
   @starts == Ring.new() and @visits == Visits.new()
 }
 
-// Forgets the starts and the visits. The attempts and the urgency are kept, since signing a job off
-// doesn't show that the boiler is safe.
+// Forgets the starts and the visits. The attempts are kept, since signing a job off doesn't show
+// that the boiler is safe.
 pub fn Memory.clear_history(edit self) {
   @starts = Ring.new()
   @visits = Visits.new()
