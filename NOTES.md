@@ -20,6 +20,7 @@ None.
 14. Once a boiler is cleared, no earlier start or visit is listed in its note, or counts toward any part.
 15. A folder's line on the desk's list doesn't depend on the other arguments.
 16. A command never overwrites a lockout that it hasn't read, short of the instant that README.md gives.
+17. While a boiler is urgent, its note names every part that can explain the possible leak, unless an earlier version lost the cause.
 
 ## Other rules
 - A start takes 3 s at rest, up to 5 s each for the fan and the air switch, 14 s for the valve tests, the purge, 0.5 s of spark, up to 3 s of gas and spark, and 3 s of unbroken flame without the spark.
@@ -39,7 +40,7 @@ None.
 - At any other time, a stuck circuit is judged by the current that it shows. That's a false flame, or leakage if the rod is also very damp.
 - Lowering `--attempts` below the failures so far locks out only at the next failure. Raising it never ends a lockout.
 - A press of the reset button has to begin during the lockout. A reset keeps the starts.
-- A note is urgent from a lockout for a possible leak or a false flame until a later start logs `flame proven: heating`. Unless it's locked out for such a cause, its first line then says that it was reset. That replaces `Ready to heat.`, and stands directly above any other heading. An earlier version's memory is urgent only if it's locked out for such a cause.
+- A note is urgent from a lockout for a possible leak or a false flame until a later start logs `flame proven: heating`. Unless it's locked out for such a cause, its first line then says that it was reset. That replaces `Ready to heat.`, and stands above any `Possible leak` line and any other heading. A memory from before notes stayed urgent is urgent only if it's locked out for such a cause.
 - A memory file that's damaged is a lockout, and its starts, its urgency and its records of visits are lost. Recording a visit then keeps that lockout. An earlier version's memory has no records. An earlier version takes any file that this one saves for damaged. A folder with no memory file is a new boiler. Only `run` makes a missing folder.
 - A command waits while another is running the same boiler.
 - A script with a mistake isn't run at all.
@@ -49,5 +50,5 @@ None.
 - A part is tried if it's recorded as sound, or if it was mended and there have been starts since, none of them good. A good start still counts once it has left the table.
 - Records don't change how parts are ranked. Afterwards, tried parts move to the end of `Check first`, in the order that they had, and gain the clue `already tried`. A recorded part leaves `Worth a look` unless one of its clues comes from a start after its record, and then it keeps them all.
 - `desk` has a line for each argument, even one that's repeated. An empty one, or `-`, is `unreadable`, since `notes` refuses it. It waits for one folder at a time.
-- A boiler that an earlier version cleared while it was urgent is still urgent. Until its next start it has no part to check, so the desk's line is just `URGENT`.
+- An earlier version's urgent memory takes its cause from its newest start with an urgent failure. With none, it stays urgent but names no possible leak. If it has no start at all, the desk's line is just `URGENT`.
 - If a save fails, `clear` saves the old memory again, since the file may already have been replaced. Only if the disk fails then too can it exit with 3 and leave the boiler cleared.

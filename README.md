@@ -32,7 +32,7 @@ Starts, newest first (! marks a poor reading):
    1.8 s    0.6 s    0.5 s    0.4 s   4.8 µA   0.0 µA  heated
 ```
 
-The folder holds one boiler's memory: its failed attempts, its lockout, its starts, whether its note is urgent, and the records of visits. After a possible gas leak, the note stays urgent until the boiler has heated again, even if it's reset. A run begins with the power coming on, no demand and no faults, and ends with a power cut. A simulated year takes about six seconds.
+The folder holds one boiler's memory: its failed attempts, its lockout, its starts, whether its note is urgent and why, and the records of visits. After a possible gas leak, the note stays urgent until the boiler has heated again, even if it's reset. A run begins with the power coming on, no demand and no faults, and ends with a power cut. A simulated year takes about six seconds.
 
 A folder or a script may be a link to anywhere, and a command writes only in the boiler's folder. Its `memory` has to be an ordinary file. If that's a link, broken or not, or anything else, every command refuses the folder as unreadable, and changes nothing.
 
@@ -136,6 +136,11 @@ No starts are on record.
 
 An `URGENT`, `no heat` or `failing` line ends with `try a start` if a part to check first was mended with no start since. Otherwise it ends with `check` and the first of those parts, or `recheck` if even that one is tried. The exit code is 2 if no folder is given or any is unreadable, or else 1 if any is locked out, or else 0.
 
+An urgent boiler remembers the cause of its latest urgent lockout. While its latest start failed for a cause that isn't urgent, the note's second line and the end of the desk's line list every part that can explain the leak. They're ranked as for that failure alone, whatever is recorded.
+
+    Possible leak: pressure rose between the shut valves (inlet_valve, gas_switch).
+    tmp/flat-3: URGENT, check fan (possible leak: inlet_valve, gas_switch)
+
 ## Leaks that it can't see
 A leak that shows in no check is accepted, and the note isn't urgent. These figures are for a new boiler with a steady supply.
 - With next to no supply, 97% low or more, nothing shows a leaking inlet, or two leaks. If the space between the valves began fuller than the supply, that can happen sooner, but never at 75% low or less.
@@ -158,7 +163,7 @@ These hold with power cuts between any two ticks, and any options in each run (s
 - A flame is proven once it has lasted three seconds without the spark. After `--attempts` ignitions in a row with no proven flame, there's no other until a reset, even if a later run allows more. A power cut during the last one leaves a lockout. A run that lowers `--attempts` below the failures so far still gets one ignition.
 - Short of a reset, attempts come back only a minute after a flame is proven, or when the demand ends a proven burn, even one whose flame has only just gone out. A power cut gives none back.
 - A locked-out boiler has both valves shut and no spark. Only a deliberate press ends the lockout, and a power cut doesn't. Such a press always works if it begins during the lockout, unless a flame is still sensed.
-- A lockout for a possible leak or a false flame makes the boiler urgent, and nothing else does. It stays urgent through resets, power cuts and failed starts, and stops being so just when a flame is proven.
+- A lockout for a possible leak or a false flame makes the boiler urgent, and nothing else does. It stays urgent through resets, power cuts and failed starts, and stops being so just when a flame is proven. Until then it remembers the cause of its latest such lockout.
 - Each of the controller's ticks finishes, without a panic.
 
 ### Of the simulated boiler itself
@@ -194,6 +199,7 @@ The proofs above watch a controller from outside. These tie them to the command.
 ### Of visits and the desk
 - Recording a visit stores the same attempts, lockout, starts and urgency as were there, and succeeds just when it's stored (src/driver.stet). Whatever the records hold, the controller drives and reports the same, and keeps the rest of its memory the same, through any tick or power cut (src/controller.stet).
 - Whatever is recorded, the list for `Check first` has every part that the diagnosis's table gives for the latest start's failure, and no untried part comes after a tried one (src/advice.stet). Which parts count as tried, and printing the list, are only tested.
+- While a boiler is urgent, every part that the diagnosis's table gives for the remembered cause is in the list for `Possible leak`, or else in `Check first` (src/advice.stet). Their order, printing them, and finding the cause in an earlier version's memory are only tested.
 - The desk's list has one job for each flat that it's given, under that flat's name. A job is urgent just when its boiler is urgent and its folder can be read, and none is below one that isn't (src/desk.stet). Reading the folders and printing the jobs are only tested.
 
 ### Of clearing

@@ -1,7 +1,7 @@
-// The note's two lists of parts: the diagnosis, in the light of the visits so far.
-import ./diagnosis { Finding, diagnose }
+// The note's lists of parts: the diagnosis, in the light of the visits so far.
+import ./diagnosis { Finding, Part, diagnose }
 import ./memory { Memory }
-import ./starts { Start }
+import ./starts { Failure, Start }
 import ./visits { Visits }
 
 // The parts that can explain the latest start's failure. Those that were tried come last.
@@ -31,6 +31,31 @@ pub fn worth_a_look(memory: Memory) -> List<Finding> {
   diagnose(starts).filter(finding => {
     not finding.explains_latest(starts) and not is_dealt_with(finding, starts, memory.visits)
   })
+}
+
+pub data PossibleLeak { cause: Failure, parts: List<Part> }
+
+// An urgent boiler's leak, once a later start's failure has taken its place in `check_first`. Other
+// starts and the visits have no say in its parts.
+pub fn possible_leak(memory: Memory) -> PossibleLeak? {
+  :found(cause) = try memory.leak() else return none
+  if memory.starts.get(0)?.failure == cause { return none }
+  PossibleLeak { cause, parts: diagnose([Start { failure: cause }]).map(finding => finding.part) }
+}
+
+pub fn PossibleLeak.part_names(self) -> Text { @parts.map(part => part.name).join(", ") }
+
+// While a boiler is urgent, one list or the other has every part that can explain its leak.
+pub proof fn leak_is_always_named(memory: Memory) {
+  claim if memory.leak() is some(:found(cause)) {
+    every suspect in diagnosis.suspects(cause) {
+      if possible_leak(memory) is some(leak) {
+        leak.cause == cause and leak.parts.has(suspect.0)
+      } else {
+        check_first(memory).any(finding => finding.part == suspect.0)
+      }
+    }
+  }
 }
 
 // The part has had a visit, and no start since then points to it.

@@ -1,5 +1,5 @@
 // Lists the repairs desk's jobs, the most pressing first.
-import ./advice
+import ./advice { PossibleLeak }
 import ./memory { Memory }
 
 // It has no memory if its folder can't be read.
@@ -15,7 +15,7 @@ table State  | text: Str {
   ok         | "ok"
 }
 
-data Job { folder: Text, state: State, next_step: Text? = none }
+data Job { folder: Text, state: State, next_step: Text? = none, leak: PossibleLeak? = none }
 
 pub fn write(flats: [Flat]) -> Text { jobs(flats).map(job => job.line()).join("") }
 
@@ -37,7 +37,12 @@ fn Flat.job(self) -> Job {
 
   memory = @memory else return Job { folder: @folder, state: :unreadable }
   if trouble(memory) is some(state) {
-    return Job { folder: @folder, state, next_step: repair(memory) }
+    return Job {
+      folder: @folder,
+      state,
+      next_step: repair(memory),
+      leak: advice.possible_leak(memory),
+    }
   }
 
   match advice.worth_a_look(memory).first() {
@@ -65,5 +70,6 @@ fn repair(memory: Memory) -> Text? {
 
 fn Job.line(self) -> Text {
   ending = if @next_step is some(step) { ", {step}" } else { "" }
-  "{@folder}: {@state.text}{ending}\n"
+  warning = if @leak is some(leak) { " (possible leak: {leak.part_names()})" } else { "" }
+  "{@folder}: {@state.text}{ending}{warning}\n"
 }

@@ -611,6 +611,9 @@ test "a gas switch that sticks while filling doesn't hide a leaking outlet" with
 
 const was_reset = "URGENT: it was reset after a possible gas leak, and hasn't heated since.\n"
 
+const possible_leak =
+  "Possible leak: pressure rose between the shut valves (inlet_valve, gas_switch).\n"
+
 test "a leak's note stays urgent through a reset, a power cut and failed starts" with scenarios {
   with_tool(() => {
     stdout = """
@@ -655,13 +658,14 @@ test "a leak's note stays urgent through a reset, a power cut and failed starts"
       """
     expect run_command("notes flat") == CommandResult { stdout: was_reset + rest }
 
+    warning = was_reset + possible_leak
     _ = play("fault igniter_worn\ndemand on\nwait 50s")
-    expect run_command("notes flat").stdout.starts_with("{was_reset}Not locked out, but 1 attempt")
+    expect run_command("notes flat").stdout.starts_with("{warning}Not locked out, but 1 attempt")
 
     // These are enough to push the leak out of the ring.
     for _ in 0..3 {
       _ = run_command("run flat dead")
-      expect run_command("notes flat").stdout.starts_with("{was_reset}LOCKED OUT: the burner")
+      expect run_command("notes flat").stdout.starts_with("{warning}LOCKED OUT: the burner")
       expect run_command("reset flat") == CommandResult { stdout: "The lockout is reset.\n" }
     }
 
@@ -688,6 +692,7 @@ test "a dirty rod that misses the flame isn't blamed on the igniter" with scenar
 
     stdout = """
       URGENT: it was reset after a possible gas leak, and hasn't heated since.
+      Possible leak: pressure rose between the shut valves (inlet_valve, gas_switch).
       LOCKED OUT: the flame current was too faint to trust.
       There's no heat until it's reset.
 
@@ -1350,9 +1355,6 @@ test "the desk lists a folder that's replaced before it has been read as it now 
     }
   })
 }
-
-const possible_leak =
-  "Possible leak: pressure rose between the shut valves (inlet_valve, gas_switch).\n"
 
 // The inlet leaks, the boiler is reset, and then its fan fails a start.
 fn hide_leak() {

@@ -1,5 +1,5 @@
 // What the controller keeps through a power cut: the failed attempts, the lockout, the starts,
-// whether a possible leak is still to be cleared, and the desk's records of visits.
+// any possible leak that it hasn't heated since, and the desk's records of visits.
 import bytes { Bytes }
 import ./diagnosis { Part }
 import ./starts { Failure, Ring, Start }
@@ -12,14 +12,43 @@ type FailedAttempts = Int where 0 <= it < max_attempts
 
 pub type Latch = open(failed: FailedAttempts) | locked(cause: Failure)
 
+// Why a boiler is urgent. Only an earlier version can have lost the cause.
+pub type Leak = found(cause: Failure) | cause_lost
+
 pub type Memory {
   pub readonly latch: Latch,
   pub readonly starts: Ring,
-  was_leak_reset: Bool = false,  // A possible leak was reset, and the boiler hasn't heated since.
+  reset_leak: Leak? = none,  // The latest that was reset, if the boiler hasn't heated since.
   pub readonly visits: Visits = Visits.new(),
 }
 
-pub Memory is Bytes { is_saved = true }
+pub Memory is Bytes {
+  is_saved = true
+  version = 2
+
+  fn upgrade(take old: MemoryV1) -> Memory {
+    reset_leak: Leak? = if old.was_leak_reset { newest_leak(old.starts) } else { none }
+    Memory { latch: old.latch, starts: old.starts, reset_leak, visits: old.visits }
+  }
+}
+
+// As earlier versions saved it. A leak's cause was only in the starts.
+type MemoryV1 {
+  latch: Latch,
+  starts: Ring,
+  was_leak_reset: Bool = false,
+  visits: Visits = Visits.new(),
+}
+
+pub MemoryV1 is Bytes
+
+fn newest_leak(starts: Ring) -> Leak {
+  for start in starts.newest_first() {
+    if start.failure is some(cause) and cause.may_be_leak() { return :found(cause) }
+  }
+
+  :cause_lost
+}
 
 pub fn Memory.new() -> Memory { Memory { latch: :open(0), starts: Ring.new() } }
 
@@ -31,12 +60,15 @@ pub fn Memory.damaged() -> Memory {
 
 pub fn Memory.is_locked(self) -> Bool { @latch is :locked(_) }
 
-pub fn Memory.is_urgent(self) -> Bool {
-  @was_leak_reset or (@latch is :locked(cause) and cause.may_be_leak())
+// The latest lockout for a possible leak, until the boiler has heated.
+pub fn Memory.leak(self) -> Leak? {
+  if @latch is :locked(cause) and cause.may_be_leak() { :found(cause) } else { @reset_leak }
 }
 
+pub fn Memory.is_urgent(self) -> Bool { @leak() is not none }
+
 // A start that gets as far as a proven flame has passed both valves' tests.
-pub fn Memory.clear_leak(edit self) { @was_leak_reset = false }
+pub fn Memory.clear_leak(edit self) { @reset_leak = none }
 
 pub fn Memory.record_success(edit self, start: Start) { @add_start(start) }
 
@@ -81,6 +113,6 @@ pub fn Memory.restore_attempts(edit self) {
 // The starts and the urgency are kept, since the repairs desk still needs them after a tenant has
 // tried a reset.
 pub fn Memory.reset(edit self) {
-  @was_leak_reset = @is_urgent()
+  @reset_leak = @leak()
   @latch = :open(0)
 }

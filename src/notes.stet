@@ -24,14 +24,19 @@ pub fn write(memory: Memory) -> Text {
 }
 
 fn status(memory: Memory) -> Text {
-  warning = if memory.is_urgent() { reset_warning } else { "" }
+  warning = if memory.is_urgent() { reset_warning + leak_line(memory) } else { "" }
   match memory.latch {
-    :open(0) => if memory.is_urgent() { reset_warning } else { "Ready to heat.\n" }
+    :open(0) => if memory.is_urgent() { warning } else { "Ready to heat.\n" }
     :open(failed) =>
       "{warning}Not locked out, but {failed.with_noun("attempt has", "attempts have")} failed.\n"
     :locked(cause) if cause.may_be_leak() => "LOCKED OUT: {cause.symptom}.\nURGENT: gas may be passing a valve. Don't reset it before a visit.\n"
     :locked(cause) => "{warning}LOCKED OUT: {cause.symptom}.\nThere's no heat until it's reset.\n"
   }
+}
+
+fn leak_line(memory: Memory) -> Text {
+  leak = advice.possible_leak(memory) else return ""
+  "Possible leak: {leak.cause.symptom} ({leak.part_names()}).\n"
 }
 
 fn parts(heading: Str, findings: [Finding], says_tried: fn(Part) -> Bool) -> Text {

@@ -60,7 +60,8 @@ test "after a leak is reset, only another leak's lockout replaces the warning" {
   allowed = each(1, 3)
   memory.record_failure(sound, failure, allowed)
   fresh.record_failure(sound, failure, allowed)
-  warning = if fresh.is_urgent() { "" } else { reset_warning }
+  named = "Possible leak: pressure fell between the shut valves (outlet_valve, gas_switch).\n"
+  warning = if fresh.is_urgent() { "" } else { reset_warning + named }
   expect status(memory) == warning + status(fresh)
 }
 

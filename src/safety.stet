@@ -226,6 +226,14 @@ pub fn Watched.tick(edit self, inputs: Inputs) {
     @controller.saved().is_urgent() != (seen.lit >= 30 and @witness.has_gas())
   }
 
+  // Until then it remembers the cause of its latest such lockout.
+  claim if has_leak_lockout(@controller.memory) {
+    @controller.memory.latch is :locked(cause) and @controller.saved().leak() == :found(cause)
+  } else {
+    @controller.saved().leak() is none
+      or @controller.saved().leak() == (old @controller).saved().leak()
+  }
+
   // The claims above are about ticks that finish, and every tick does.
   claim never panics
   claim terminates
@@ -244,8 +252,9 @@ pub fn Watched.cut_power(edit self, settings: Settings) {
   // **Power cuts.** A lockout survives.
   claim if has_lockout((old @controller).memory) { has_lockout(@controller.memory) }
 
-  // So does an urgent note.
+  // So does an urgent note, with its cause.
   claim @controller.saved().is_urgent() == (old @controller).saved().is_urgent()
+  claim @controller.saved().leak() == (old @controller).saved().leak()
 
   // No attempt comes back.
   claim if (old @controller).memory.latch is :open(earlier)

@@ -1,6 +1,7 @@
 import codec
 import file_details
 import system { FakeDisk }
+import ./desk { Flat }
 import ./starts { Start }
 
 fn locked_memory() -> Memory {
@@ -118,4 +119,43 @@ test "a memory from before visits were recorded opens with none" {
   memory = decode(codec.from_hex(hex) else panic("it's hex"))
   expect memory.latch == :open(0) and memory.is_urgent()
   expect memory.visits.newest_first().is_empty()
+}
+
+fn job(memory: Memory) -> Text { desk.write([Flat { folder: "flat", memory }]) }
+
+test "an earlier version's urgent memory takes its cause from its newest urgent start" {
+  // The inlet leaked, and then the outlet. After a reset, the fan failed a start and was mended.
+  hex = "84ee00c26d38a67cb481d8f46c846c4a088108b437bcc08552c0f82f0000e0e0"
+    + "e0e0e0e0e0e0e0e0e0c197170101825ed1d8f40368886a2f6a313e37f65aa65d"
+    + "d798ccb858cb00c079d612e001e006e0886a2f6a313e37f65aa65dd798ccb858"
+    + "cb00c03c2d12e0010506e0886a2f6a313e37f65aa65dd798ccb858cb00c06d53"
+    + "e0e000e0e0e0e0e0e0e0e0efe4d8ce"
+  var memory = decode(codec.from_hex(hex) else panic("it's hex"))
+  ending = " (possible leak: outlet_valve, gas_switch)\n"
+  expect memory.latch == :open(1) and job(memory) == "flat: URGENT, try a start{ending}"
+
+  for _ in 0..8 { memory.record_failure(Start {}, :no_air, 5) }
+  expect job(decode(encode(memory))) == "flat: URGENT, check air_switch{ending}"
+}
+
+test "a memory that an earlier version cleared while it was urgent stays so, with no cause" {
+  hex = "84ee00c26d38a67cb481d8f46ce0e0e0e0e0e0e0e0e0e0e0e0c197170101825e"
+    + "d1d8f40068e0e0e0e0e0e0e0e09c9dfb84"
+  var memory = decode(codec.from_hex(hex) else panic("it's hex"))
+  expect job(memory) == "flat: URGENT\n"
+
+  memory.record_failure(Start {}, :no_air, 1)
+  memory.reset()
+  expect job(decode(encode(memory))) == "flat: URGENT, check air_switch\n"
+}
+
+test "an earlier version's memory that has heated since its leak isn't urgent" {
+  hex = "84ee00c26d38a67cb481d8f46c846c4a088108b437bcc08552c0f82f0101e0e0"
+    + "e0e0e0e0e0e0e0e0e0c197170100825ed1d8f40468886a2f6a313e37f65aa65d"
+    + "d798ccb858cb00c079d612e001e006e0886a2f6a313e37f65aa65dd798ccb858"
+    + "cb00c03c2d12e0010506e0886a2f6a313e37f65aa65dd798ccb858cb00c06d53"
+    + "e0e000e0e0e0886a2f6a313e37f65aa65dd798ccb858cb00e012040005061830"
+    + "e0e0e0e0a6bc4eb5"
+  memory = decode(codec.from_hex(hex) else panic("it's hex"))
+  expect memory.starts.newest_first().size == 4 and memory.leak() is none
 }
