@@ -1435,3 +1435,35 @@ test "an urgent boiler isn't cleared" with scenarios {
     expect read_file_bytes("flat/memory") == urgent
   })
 }
+
+test "a fan that was found sound is checked again once it's slow" with scenarios {
+  with_tool(() => {
+    write_file("flat/address", "Flat 4\n")
+    expect run_command("record flat fan sound") == CommandResult { stdout: "Recorded.\n" }
+
+    wear = "fault fan_worn 50%\ndemand on\nwait 1m\ndemand off\nwait 1m\n"
+    outcome = play("{wear}fault fan_worn 70%\ndemand on\nwait 1m\n", "--attempts 1")
+    expect outcome.exit_code == 1
+    expect outcome.stdout.contains("0:02:08.1  LOCKED OUT: the fan wasn't up to speed\n")
+    expect run_command("desk flat").stdout == "flat: no heat, check fan\n"
+
+    stdout = """
+      LOCKED OUT: the fan wasn't up to speed.
+      There's no heat until it's reset.
+
+      Check first, in this order:
+      1. fan
+         - the fan wasn't up to speed
+         - the fan took 3.6 s, where at most 2.5 s is sound
+      2. control board
+         - the fan wasn't up to speed
+
+      Starts, newest first (! marks a poor reading):
+           fan      air      gas    light    flame  leakage  result
+             -        -        -        -        -   0.0 µA  the fan wasn't up to speed (lockout)
+         3.6 s!   0.1 s    0.5 s    0.4 s   4.8 µA   0.0 µA  heated
+
+      """
+    expect run_command("notes flat") == CommandResult { exit_code: 1, stdout }
+  })
+}
