@@ -62,6 +62,18 @@ test "a failure that comes back after a record is worth a look, with the older c
 // The model keeps the whole history, and works everything out from that.
 type Step = heat(Start) | failed(Start, Failure) | record(Part, Outcome?) | reset
 
+fn model_reads_poorly(start: Start, part: Part) -> Bool {
+  match part {
+    :fan => start.fan_ticks is some(ticks) and ticks > 25
+    :flue => start.air_ticks is some(ticks) and ticks > 15
+    :gas_supply => start.gas_ticks is some(ticks) and ticks > 5
+    :igniter => start.light_ticks is some(ticks) and ticks > 10
+    :flame_rod => start.flame is some(current) and current < 25
+    :rod_seal => start.leakage is some(current) and current > 5
+    else => false
+  }
+}
+
 // The part's record, if it has one, and every start since then, newest first.
 fn model_record(history: [Step], part: Part) -> (Outcome, List<Start>)? {
   var since = List<Start>()
@@ -71,6 +83,7 @@ fn model_record(history: [Step], part: Part) -> (Outcome, List<Start>)? {
       :failed(start, failure) => since.push(Start { ..start, failure })
       :record(recorded, outcome) if recorded == part => {
         if since.count(start => start.failure is none) >= 8 { return none }
+        if outcome == :sound and since.any(start => model_reads_poorly(start, part)) { return none }
         return (try outcome, since)
       }
       else => {}
@@ -157,6 +170,14 @@ fn follow_with_model(edit memory: Memory, steps: [(Step, Repeats)]) {
 }
 
 test "the records and both lists agree with a model" (steps: List<(Step, Repeats)>) {
+  var memory = Memory.new()
+  follow_with_model(edit memory, steps)
+}
+
+test "any start ends the records that the model says, and no others" (start: Start) {
+  outcome = each(Outcome.all)
+  var steps: List<(Step, Repeats)> = Part.all.map(part => (Step.record(part, outcome), 1))
+  steps.push((each(Step.heat(start), Step.failed(start, :no_fan)), 1))
   var memory = Memory.new()
   follow_with_model(edit memory, steps)
 }

@@ -1,7 +1,7 @@
 // What the controller keeps through a power cut: the failed attempts, the lockout, the starts,
 // any possible leak that it hasn't heated since, and the desk's records of visits.
 import bytes { Bytes }
-import ./diagnosis { Part }
+import ./diagnosis { Measure, Part }
 import ./starts { Failure, Ring, Start }
 import ./visits { Outcome, Visits }
 
@@ -83,6 +83,13 @@ pub fn Memory.record_failure(edit self, start: Start, failure: Failure, allowed:
 }
 
 fn Memory.add_start(edit self, start: Start) {
+  // No part is left on record as sound once a reading of it is poor.
+  claim every measure: Measure {
+    if measure.of_start(start) is some(value) and measure.is_poor(value) {
+      not @visits.says_sound(measure.part)
+    }
+  }
+
   @starts.push(start)
   @visits.count_start(is_good: start.failure is none)
 }

@@ -50,6 +50,10 @@ pub fn Visits.get(self, part: Part) -> Visit? {
   @newest_first().first_where(visit => visit.part == part)
 }
 
+pub spec fn Visits.says_sound(self, part: Part) -> Bool {
+  any slot in @slots { slot is some(visit) and visit.part == part and visit.outcome == :sound }
+}
+
 pub fn Visits.is_tried(self, part: Part) -> Bool {
   @get(part) is some(visit) and visit.state().is_tried
 }
