@@ -46,7 +46,7 @@ None.
 - A script with a mistake isn't run at all.
 - The note lists every part that can explain the latest failure, and older failures and poor readings set their order. Older failures fade with each good start. Only the latest reading of each kind counts.
 - Each part has at most one record of a visit. A new one replaces the old, begins afresh and is the newest. Forgetting a part that has no record still prints `Forgotten.`
-- A start is a row of the note's table, and a good one shows `heated`. So a burn that ends in a failure isn't good, and a false flame in standby is a failed start. A record ends at the eighth good start after it, or when the boiler is cleared. It outlasts resets, power cuts and any number of failed starts.
+- A start is a row of the note's table, and a good one shows `heated`. So a burn that ends in a failure isn't good, and a false flame in standby is a failed start. A record ends at the eighth good start after it, or when the boiler is cleared, and a `sound` one also at a poor reading of its part. Otherwise it outlasts resets, power cuts and any number of failed starts. A poor reading that an earlier version recorded doesn't end one.
 - A part is tried if it's recorded as sound, or if it was mended and there have been starts since, none of them good. A good start still counts once it has left the table.
 - Records don't change how parts are ranked. Afterwards, tried parts move to the end of `Check first`, in the order that they had, and gain the clue `already tried`. A recorded part leaves `Worth a look` unless one of its clues comes from a start after its record, and then it keeps them all.
 - `desk` has a line for each argument, even one that's repeated. An empty one, or `-`, is `unreadable`, since `notes` refuses it. It waits for one folder at a time.

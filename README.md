@@ -117,6 +117,7 @@ No starts are on record.
 - PART is `fan`, `air_switch`, `flue`, `gas_supply`, `gas_switch`, `inlet_valve`, `outlet_valve`, `igniter`, `flame_rod`, `rod_seal`, `control_board` or `wiring`.
 - RESULT is `mended` or `sound`, or `forget` to remove the record.
 - The note lists each record as `sound`, `mended, no start since`, `mended, but still failing` or `mended, and has heated`. The first and the third count as tried.
+- When a start, good or failed, is recorded with a poor reading, that ends any `sound` record of the part that the reading points to. A `mended` record stays.
 
 `clear FOLDER` forgets the boiler's starts and its records of visits, so that its note reads as a new boiler's and the desk lists it as `ok`. It exits as `reset` does.
 - A boiler that's locked out has to be reset first, even if that's for a damaged memory. Until then `clear` changes nothing, and exits with 1.
@@ -199,6 +200,7 @@ The proofs above watch a controller from outside. These tie them to the command.
 ### Of visits and the desk
 - Recording a visit stores the same attempts, lockout, starts and urgency as were there, and succeeds just when it's stored (src/driver.stet). Whatever the records hold, the controller drives and reports the same, and keeps the rest of its memory the same, through any tick or power cut (src/controller.stet).
 - Whatever is recorded, the list for `Check first` has every part that the diagnosis's table gives for the latest start's failure, and no untried part comes after a tried one (src/advice.stet). Which parts count as tried, and printing the list, are only tested.
+- Once a start is recorded, no part that one of its poor readings points to is on record as sound (src/memory.stet). Which readings are poor, and that other records stay, are only tested.
 - While a boiler is urgent, every part that the diagnosis's table gives for the remembered cause is in the list for `Possible leak`, or else in `Check first` (src/advice.stet). Their order, printing them, and finding the cause in an earlier version's memory are only tested.
 - The desk's list has one job for each flat that it's given, under that flat's name. A job is urgent just when its boiler is urgent and its folder can be read, and none is below one that isn't (src/desk.stet). Reading the folders and printing the jobs are only tested.
 

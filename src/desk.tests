@@ -63,6 +63,12 @@ test "a job moves on with each visit" {
 test "a part to watch is checked, even if it was found sound" {
   var memory = Memory.new()
   memory.record_visit(:igniter, :sound)
-  memory.record_success(Start { light_ticks: 24 })
+  if each(true, false) {
+    memory.record_success(Start { light_ticks: 24 })
+  } else {
+    memory.record_failure(Start {}, :no_flame, 3)
+    memory.record_success(Start {})
+  }
+
   expect line(memory) == "flat: watch, check igniter\n"
 }

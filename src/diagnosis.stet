@@ -70,6 +70,12 @@ pub fn Measure.is_poor(self, value: Int) -> Bool {
   if @is_low_bad { value < @limit } else { value > @limit }
 }
 
+pub fn Part.reads_poorly(self, start: Start) -> Bool {
+  Measure.all.any(measure => {
+    measure.part == self and measure.of_start(start) is some(value) and measure.is_poor(value)
+  })
+}
+
 const poor_reading_points = 25
 const min_points = 10
 

@@ -91,7 +91,7 @@ fn Memory.add_start(edit self, start: Start) {
   }
 
   @starts.push(start)
-  @visits.count_start(is_good: start.failure is none)
+  @visits.count_start(start)
 }
 
 pub spec fn Memory.without_visits(self) -> Memory { Memory { ..self, visits: Visits.new() } }

@@ -111,10 +111,10 @@ test "a reading that's just past its limit names its part" {
 test "the visits are listed above the starts, and only a part to check first is marked as tried" {
   var memory = Memory.new()
   memory.record_visit(:fan, :mended)
-  memory.record_visit(:igniter, :sound)
-  memory.record_success(Start { ..sound, light_ticks: 24 })
+  memory.record_success(sound)
+  memory.record_visit(:igniter, :mended)
   memory.record_visit(:air_switch, :mended)
-  memory.record_failure(Start { fan_ticks: 18, leakage: 0 }, :no_air, 3)
+  memory.record_failure(Start { ..sound, light_ticks: 24 }, :no_air, 3)
   memory.record_visit(:flue, :mended)
   expect write(memory).contains("""
     Check first, in this order:
@@ -131,7 +131,7 @@ test "the visits are listed above the starts, and only a part to check first is 
     Visits, newest first:
     - flue: mended, no start since
     - air_switch: mended, but still failing
-    - igniter: sound
+    - igniter: mended, but still failing
     - fan: mended, and has heated
 
     Starts, newest first

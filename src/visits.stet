@@ -1,7 +1,7 @@
 // What the repairs desk has recorded of each part, and how the boiler has started since.
 import bytes { Bytes }
 import ./diagnosis { Part }
-import ./starts { ring_size }
+import ./starts { Start, ring_size }
 
 const max_good_starts = 8  // A record ends at this many.
 
@@ -29,8 +29,9 @@ pub fn Visit.state(self) -> State {
   if @recent_starts == 0 { :untested } else if @good_starts == 0 { :failing } else { :heated }
 }
 
-fn Visit.after_start(self, is_good: Bool) -> Visit? {
-  good_starts = try GoodStarts.of(@good_starts + if is_good { 1 } else { 0 })
+fn Visit.after_start(self, start: Start) -> Visit? {
+  if @outcome == :sound and @part.reads_poorly(start) { return none }
+  good_starts = try GoodStarts.of(@good_starts + if start.failure is none { 1 } else { 0 })
   Visit { ..self, recent_starts: min(@recent_starts + 1, ring_size), good_starts }
 }
 
@@ -51,7 +52,9 @@ pub fn Visits.get(self, part: Part) -> Visit? {
 }
 
 pub spec fn Visits.says_sound(self, part: Part) -> Bool {
-  any slot in @slots { slot is some(visit) and visit.part == part and visit.outcome == :sound }
+  any slot in @slots {
+    slot is some(visit) and visit.part == part and visit.outcome == :sound
+  }
 }
 
 pub fn Visits.is_tried(self, part: Part) -> Bool {
@@ -65,8 +68,8 @@ pub fn Visits.record(edit self, part: Part, outcome: Outcome?) {
   for index in 0..part_count { @slots[index] = kept.get(index) }
 }
 
-pub fn Visits.count_start(edit self, is_good: Bool) {
+pub fn Visits.count_start(edit self, start: Start) {
   for edit slot in @slots {
-    if slot is some(visit) { slot = visit.after_start(is_good) }
+    if slot is some(visit) { slot = visit.after_start(start) }
   }
 }

@@ -2,7 +2,7 @@ test "a new record replaces the part's old one, begins afresh and is the newest"
   var visits = Visits.new()
   visits.record(:fan, :mended)
   visits.record(:flue, :sound)
-  visits.count_start(is_good: true)
+  visits.count_start(Start {})
   visits.record(:fan, :sound)
   expect visits.newest_first() == [
     Visit { part: :fan, outcome: :sound },
@@ -27,9 +27,9 @@ test "a record ends at the eighth good start, however many fail in between" {
   var visits = Visits.new()
   visits.record(:igniter, each(Outcome.all))
   for _ in 0..8 {
-    for _ in 0..300 { visits.count_start(is_good: false) }
+    for _ in 0..300 { visits.count_start(Start { failure: :no_flame }) }
     expect visits.newest_first().size == 1
-    visits.count_start(is_good: true)
+    visits.count_start(Start {})
   }
 
   expect visits == Visits.new()
