@@ -1467,3 +1467,31 @@ test "a fan that was found sound is checked again once it's slow" with scenarios
     expect run_command("notes flat") == CommandResult { exit_code: 1, stdout }
   })
 }
+
+test "a supply that comes back late in the trial isn't blamed on the igniter" with scenarios {
+  with_tool(() => {
+    stdout = """
+      0:00:00.0  powered up: clearing the flue
+      0:00:00.0  > fault gas_low 45%
+      0:00:00.0  > demand on
+      0:00:10.0  standing by
+      0:00:10.1  checking that the sensors are at rest
+      0:00:13.1  fan on
+      0:00:14.9  fan up to speed
+      0:00:15.5  airflow proven: outlet valve open, to vent
+      0:00:18.5  testing the inlet valve
+      0:00:22.5  inlet valve open, to fill
+      0:00:25.5  testing the outlet valve
+      0:00:29.5  both valves hold: purging
+      0:00:44.0  > fault gas_low
+      0:00:44.5  igniter on
+      0:00:45.0  gas on
+      0:00:47.3  > fix gas_low
+      0:00:48.0  attempt 1 of 3 failed: no pressure came with the inlet valve open
+
+      """
+    dip = "fault gas_low\nwait 33\nfix gas_low\nwait 2s\n"
+    expect play("fault gas_low 45%\ndemand on\nwait 44s\n{dip}") == CommandResult { stdout }
+    expect run_command("desk flat") == CommandResult { stdout: "flat: failing, check gas_supply\n" }
+  })
+}
