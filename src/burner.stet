@@ -12,18 +12,23 @@ import ./sequence { Settings }
 spec data Burn {
   has_lit: Bool = false,
   unlit: Int = 0,  // Ticks in a row with no flame, up to the latest.
+  has_lacked_pressure: Bool = false,  // The gas switch has been open.
 }
 
 spec fn has_gas(outputs: Outputs) -> Bool { outputs.inlet and outputs.outlet }
 
-spec fn Burn.after_tick(self, outputs: Outputs, is_alight: Bool) -> Burn {
+spec fn Burn.after_tick(self, outputs: Outputs, plant: Plant) -> Burn {
   if not has_gas(outputs) { return Burn {} }
-  Burn { has_lit: @has_lit or is_alight, unlit: if is_alight { 0 } else { @unlit + 1 } }
+  Burn {
+    has_lit: @has_lit or plant.is_alight(),
+    unlit: if plant.is_alight() { 0 } else { @unlit + 1 },
+    has_lacked_pressure: @has_lacked_pressure or not plant.inputs().gas_switch,
+  }
 }
 
 pub type Burner { controller: Controller, burn: ProofOnly<Burn> }
   // These carry the proof from tick to tick.
-  claim if @controller.phase == :spark { @burn.unlit == 0 and not @burn.has_lit }
+  claim if @controller.phase == :spark { @burn == Burn {} }
   claim if @controller.memory.latch is :locked(_) { @controller.phase.stage == :idle }
   claim if has_gas(@controller.outputs()) { counts_agree(@controller, @burn) }
 
@@ -51,6 +56,12 @@ pub fn Burner.tick(edit self, plant: Plant) -> Event? {
   claim if result == :failed(:no_flame) { not @burn.has_lit }
   claim if result == :failed(:faint_flame) { @burn.has_lit }
 
+  // Nor is it said not to have lit unless it had pressure on every tick, or to have had none if so.
+  claim if result == :failed(:no_flame) { not @burn.has_lacked_pressure }
+  claim if result == :failed(:no_gas) and has_gas((old @controller).outputs()) {
+    @burn.has_lacked_pressure
+  }
+
   // A circuit that's stuck with the gas on leaves only the fan running, and locks out.
   claim if plant.has(:flame_circuit_stuck) and has_gas((old @controller).outputs()) {
     @controller.outputs() == Outputs { fan: true }
@@ -66,7 +77,7 @@ pub fn Burner.tick(edit self, plant: Plant) -> Event? {
   // It's the same tick that the driver claims to run.
   claim (@controller, result) == (old @controller).after_tick(plant.inputs())
 
-  @burn = proof_only(@burn.after_tick(@controller.outputs(), plant.is_alight()))
+  @burn = proof_only(@burn.after_tick(@controller.outputs(), plant))
   @controller.tick(plant.inputs())
 }
 

@@ -1,3 +1,4 @@
+import ./advice
 import ./plant { Fault, Percent, Plant }
 import ./sequence { FlameLossTicks }
 import ./starts { Failure }
@@ -162,6 +163,31 @@ test "a day's burn stops to prove the sensors, and catches one that has stuck me
   }
 
   expect Eeprom.memory.latch == :locked(:fan_wont_stop)
+}
+
+test "whenever the supply dips in a trial, it lights or the supply is a part to check first" {
+  // How low it is before the dip, during it and after it.
+  (earlier, low, later) = (each(0, 30, 45), each(60, 100), each(0, 30))
+  var ready = calling_for_heat()
+  ready.set_fault(:gas_low, earlier)
+  var lighting = with Board = edit ready { power_up(Settings {}) }
+  with Board = edit ready {
+    while lighting.phase != :trial { _ = tick(edit lighting) }
+  }
+
+  for from in 0..30 {
+    for until in from..=30 {
+      var plant = copy ready, controller = copy lighting
+      while controller.phase == :trial {
+        if controller.ticks == from { plant.set_fault(:gas_low, low) }
+        if controller.ticks == until { plant.set_fault(:gas_low, later) }
+        _ = with Board = edit plant { tick(edit controller) }
+      }
+
+      expect controller.phase == :settle
+        or advice.check_first(Eeprom.memory).any(finding => finding.part == :gas_supply)
+    }
+  }
 }
 
 type Upset = fault(Fault, Percent) | fix(Fault) | toggle_demand | power_cut
