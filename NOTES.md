@@ -27,7 +27,7 @@ None.
 - The fan clears the flue for 10 s after every shutdown and every power-up. A flame may linger for the first 2 s. After that it's a false flame, and the fan runs on while it lasts.
 - A flame is at least 1 µA more forward than back, and at least twice as much. Otherwise 2 µA of reverse current is leakage, which stops a start.
 - A dirty or damp rod can miss a flame that lights during the trial. If that flame goes out, the photocell ends the trial within the set ticks, and the failure is named as if the trial had run its course. The photocell never proves a flame.
-- A trial that ends with no current in the rod and no gas pressure is blamed on the gas, and not on the igniter. With pressure, its flame current was too faint if the photocell saw a flame at any time in it. Otherwise the burner didn't light, which doesn't name the rod.
+- A trial that ends with no current in the rod and no gas pressure is blamed on the gas, and not on the igniter. With pressure, its flame current was too faint if the photocell saw a flame at any time in it. Otherwise it's the gas again if the gas switch was open on any of its ticks, or else the burner didn't light, which doesn't name the rod.
 - Any failed start uses an attempt, even before ignition, and so does losing the flame, the air or the gas pressure during a burn.
 - From the tick after `fan on` until the shutdown, an air switch that's stuck closed fails the attempt on that tick. That comes after the failures that lock out at once, and before any other, or the demand ending. Only the air pressure switch explains it.
 - An ignition that's cut short uses an attempt, whether the power failed or the demand ended.

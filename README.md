@@ -4,6 +4,8 @@ Lights and supervises a simulated boiler, and turns its failed starts into a not
 
 Each start checks that the sensors are at rest, sees the fan sensor and the air switch change, tests the two gas valves one at a time with the pressure switch and the gauge between them, purges while that pressure holds, and then lights. The flame rod is read on every tick, which is a tenth of a second, and its circuit checks itself as often. So does the air switch, once the fan is on. A photocell watches for a flame that the rod misses while the burner is being lit. The last eight starts are kept with their timings, which show a part that's wearing out.
 
+A burner that doesn't light is blamed on the gas if the gas switch was open on any tick of its trial. That can hide a bad igniter for that start.
+
 ## Running it
 Build it with `stet build`, which writes tmp/main.
 
@@ -176,6 +178,7 @@ With any faults at any times (src/airflow.stet, src/holds.stet and src/burner.st
 - Both valves are switched off within the set ticks of the real flame going out, and within three seconds if it never lights.
 - Damp is never taken for a flame. The gas only stays on as the spark stops if the burner is really alight, and a false flame is always a real one or a stuck circuit.
 - A burner that lit is never reported as not lighting, and one that didn't is never reported as a faint flame.
+- A burner is reported as not lighting only if the gas switch was closed on every tick of its trial, and a trial is blamed on the gas only if it wasn't.
 - A flame circuit that's stuck on a tick when both valves are open leaves only the fan running, and locks out with that as the cause.
 - A flame circuit that works never causes that failure or that lockout.
 

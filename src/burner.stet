@@ -11,7 +11,7 @@ import ./sequence { Settings }
 // What has really happened since the gas came on.
 spec data Burn {
   has_lit: Bool = false,
-  unlit: Int = 0,  // Ticks in a row with no flame, up to the latest.
+  unlit: Int = 0,                     // Ticks in a row with no flame, up to the latest.
   has_lacked_pressure: Bool = false,  // The gas switch has been open.
 }
 
@@ -84,5 +84,6 @@ pub fn Burner.tick(edit self, plant: Plant) -> Event? {
 spec fn counts_agree(controller: Controller, burn: Burn) -> Bool {
   if controller.phase != :trial { return burn.has_lit and burn.unlit <= controller.dark_ticks }
   burn.has_lit == (controller.last_glow is not none)
+    and burn.has_lacked_pressure == controller.has_gas_dipped
     and burn.unlit <= controller.ticks - (controller.last_glow else 0)
 }

@@ -14,6 +14,7 @@ pub type Controller {
   pub readonly ticks: Ticks = 0,
   pub readonly dark_ticks: Ticks = 0,
   pub readonly last_glow: Ticks? = none,
+  pub readonly has_gas_dipped: Bool = false,
   pub readonly entry_pressure: Int = 0,
   pub readonly button: Button = :unproven,
   start: Start = Start {},  // The start that's under way. It joins the ring when it ends.
@@ -76,6 +77,7 @@ pub fn Controller.tick(edit self, inputs: Inputs) -> Event? {
     inputs,
     signal,
     last_glow: @last_glow,
+    has_gas_dipped: @has_gas_dipped,
     entry_pressure: @entry_pressure,
   }
 
@@ -126,6 +128,7 @@ pub proof fn visits_are_ignored_at_power_up(a: Memory, b: Memory, settings: Sett
 fn Controller.measure(edit self, inputs: Inputs) {
   if @phase == :rest_check { @start.leakage = inputs.rod.reverse }
   if @phase == :trial and inputs.photocell { @last_glow = @ticks }
+  if @phase == :trial and not inputs.gas_switch { @has_gas_dipped = true }
   if @phase == :fill and inputs.gas_switch and @start.gas_ticks is none {
     @start.gas_ticks = @ticks
   }
@@ -178,4 +181,5 @@ fn Controller.enter(edit self, phase: Phase) {
   @phase = phase
   @ticks = 0
   @last_glow = none
+  @has_gas_dipped = false
 }

@@ -64,7 +64,8 @@ pub data Situation {
   inputs: Inputs,
   signal: Signal,
   last_glow: Ticks? = none,  // The last tick of the trial on which the photocell saw a flame.
-  entry_pressure: Int = 0,   // The gauge's reading on the tick that the start reached this phase.
+  has_gas_dipped: Bool = false,  // The gas switch has been open on a tick of the trial.
+  entry_pressure: Int = 0,  // The gauge's reading on the tick that the start reached this phase.
 }
 
 // The checks that run on every tick come first, and then the phase's own. The dangerous failures
@@ -159,11 +160,12 @@ fn Situation.hold(self, is_right: Bool, length: Ticks, next: Phase, failure: Fai
 }
 
 // Names a missing flame by what the rod shows in its place, or else by a lack of gas, or else by
-// whether the photocell saw the burner light.
+// whether the photocell saw the burner light. One that didn't may have lacked gas earlier on.
 fn Situation.flame_failure(self) -> Failure {
   if @signal == :leakage { return :leakage }
   if @signal == :faint { return :faint_flame }
   if @phase != :trial { return :flame_lost }
   if not @inputs.gas_switch { return :no_gas }
-  if @last_glow is none { :no_flame } else { :faint_flame }
+  if @last_glow is not none { return :faint_flame }
+  if @has_gas_dipped { :no_gas } else { :no_flame }
 }

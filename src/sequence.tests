@@ -113,6 +113,24 @@ test "a trial that ends dark and without pressure had no gas" {
   expect verdict_of(:trial, 30, blowing) == :abort(:no_gas)
 }
 
+test "an earlier dip in the pressure renames only a trial in which the burner didn't light" {
+  dipped = Situation {
+    phase: :trial,
+    ticks: 30,
+    dark_ticks: 30,
+    inputs: pressed,
+    signal: :dark,
+    has_gas_dipped: true,
+  }
+
+  expect dipped.verdict(Settings {}) == :abort(:no_gas)
+  expect Situation { ..dipped, ticks: 29 }.verdict(Settings {}) == :stay
+  expect Situation { ..dipped, signal: :flame }.verdict(Settings {}) == :go(:settle)
+  expect Situation { ..dipped, signal: :faint }.verdict(Settings {}) == :abort(:faint_flame)
+  expect Situation { ..dipped, last_glow: 30 }.verdict(Settings {}) == :abort(:faint_flame)
+  expect Situation { ..dipped, signal: :leakage }.verdict(Settings {}) == :abort(:leakage)
+}
+
 test "a flame that only the photocell saw was too faint, unless there's damp or no gas" {
   (inputs, signal, failure) = each(
     (pressed, Signal.dark, Failure.faint_flame),
