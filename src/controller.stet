@@ -113,7 +113,9 @@ pub proof fn visits_are_ignored(a: Controller, b: Controller, inputs: Inputs) {
   claim a.saved().without_visits() == b.saved().without_visits()
   claim if a.after_tick(inputs) returns next_a and b.after_tick(inputs) returns next_b {
     next_a.0.without_visits() == next_b.0.without_visits() and next_a.1 == next_b.1
-  }
+  } by {
+    cases a.phase
+  }  // It's much slower without this.
 }
 
 pub proof fn visits_are_ignored_at_power_up(a: Memory, b: Memory, settings: Settings) {
