@@ -41,7 +41,7 @@ None.
 - Lowering `--attempts` below the failures so far locks out only at the next failure. Raising it never ends a lockout.
 - A press of the reset button has to begin during the lockout. A reset keeps the starts.
 - A note is urgent from a lockout for a possible leak or a false flame until a later start logs `flame proven: heating`. Unless it's locked out for such a cause, its first line then says that it was reset. That replaces `Ready to heat.`, and stands above any `Possible leak` line and any other heading. A memory from before notes stayed urgent is urgent only if it's locked out for such a cause.
-- A memory file that's damaged is a lockout, and its starts, its urgency and its records of visits are lost. Recording a visit then keeps that lockout. An earlier version's memory has no records. An earlier version takes any file that this one saves for damaged. A folder with no memory file is a new boiler. Only `run` makes a missing folder.
+- A memory file that's damaged is a lockout, and its starts, its urgency and its records of visits are lost. Recording a visit then keeps that lockout. A memory from before visits were recorded has none. An earlier version takes any file that this one saves for damaged. A folder with no memory file is a new boiler. Only `run` makes a missing folder.
 - A command waits while another is running the same boiler.
 - A script with a mistake isn't run at all.
 - The note lists every part that can explain the latest failure, and older failures and poor readings set their order. Older failures fade with each good start. Only the latest reading of each kind counts.

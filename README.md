@@ -178,7 +178,7 @@ With any faults at any times (src/airflow.stet, src/holds.stet and src/burner.st
 - Both valves are switched off within the set ticks of the real flame going out, and within three seconds if it never lights.
 - Damp is never taken for a flame. The gas only stays on as the spark stops if the burner is really alight, and a false flame is always a real one or a stuck circuit.
 - A burner that lit is never reported as not lighting, and one that didn't is never reported as a faint flame.
-- A burner is reported as not lighting only if the gas switch was closed on every tick of its trial, and a trial is blamed on the gas only if it wasn't.
+- A burner is reported as not lighting only if the gas switch was closed on every tick of its trial. A trial is reported as having no pressure only if that switch was open on some tick.
 - A flame circuit that's stuck on a tick when both valves are open leaves only the fan running, and locks out with that as the cause.
 - A flame circuit that works never causes that failure or that lockout.
 
