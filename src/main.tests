@@ -21,32 +21,52 @@ fn play(steps: Str, options: Str = "") -> CommandResult {
   run_command("run flat - {options}", input: steps)
 }
 
+const sound_stages = """
+  0:00:10.0  standing by
+  0:00:10.1  checking that the sensors are at rest
+  0:00:13.1  fan on
+  0:00:14.9  fan up to speed
+  0:00:15.5  airflow proven: outlet valve open, to vent
+  0:00:18.5  testing the inlet valve
+  0:00:22.5  inlet valve open, to fill
+  0:00:25.5  testing the outlet valve
+  0:00:29.5  both valves hold: purging
+  0:00:44.5  igniter on
+  0:00:45.0  gas on
+  0:00:45.4  flame seen: igniter off
+  0:00:48.4  flame proven: heating
+  0:01:48.4  flame steady for a minute
+  """
+
+// The log of a script that gives those faults and calls for heat, as far as `stage`. Until then,
+// the start goes just as a sound one does.
+fn sound_until(
+  stage: Str,
+  faults: [Str] = [],
+  power_up: Str = "powered up: clearing the flue",
+) -> Text {
+  var text = "0:00:00.0  {power_up}\n"
+  for fault in faults { text.add("0:00:00.0  > fault {fault}\n") }
+  "{text}0:00:00.0  > demand on\n{sound_stages.cut_text(stage).0}{stage}\n"
+}
+
+// Expects the whole log to be `opening` and then `rest`, with nothing on standard error.
+fn expect_log(outcome: CommandResult, exit_code: u8, opening: Str, rest: Str) {
+  expect outcome == CommandResult { exit_code, stdout: "{opening}{rest}\n" }
+}
+
 test "a sound boiler lights, heats and shuts down" with scenarios {
   with_tool(() => {
-    outcome = play("demand on\nwait 2m\ndemand off\nwait 20s")
-    expect outcome.exit_code == 0 and outcome.stderr == ""
-    expect outcome.stdout == """
-      0:00:00.0  powered up: clearing the flue
-      0:00:00.0  > demand on
-      0:00:10.0  standing by
-      0:00:10.1  checking that the sensors are at rest
-      0:00:13.1  fan on
-      0:00:14.9  fan up to speed
-      0:00:15.5  airflow proven: outlet valve open, to vent
-      0:00:18.5  testing the inlet valve
-      0:00:22.5  inlet valve open, to fill
-      0:00:25.5  testing the outlet valve
-      0:00:29.5  both valves hold: purging
-      0:00:44.5  igniter on
-      0:00:45.0  gas on
-      0:00:45.4  flame seen: igniter off
-      0:00:48.4  flame proven: heating
-      0:01:48.4  flame steady for a minute
-      0:02:00.0  > demand off
-      0:02:00.1  valves shut: clearing the flue
-      0:02:10.1  standing by
-
+    expect_log(
+      play("demand on\nwait 2m\ndemand off\nwait 20s"),
+      0,
+      sound_until("flame steady for a minute"),
       """
+        0:02:00.0  > demand off
+        0:02:00.1  valves shut: clearing the flue
+        0:02:10.1  standing by
+        """,
+    )
   })
 }
 
@@ -112,18 +132,13 @@ test "power cuts while it's heating never lock a sound boiler out" with scenario
 test "switching on the power restarts the controller only if it was off" with scenarios {
   with_tool(() => {
     steps = "demand on\nwait 1m\npower on\nwait 1s\npower off\nwait 5s\npower on\nwait 10s\n"
-    expect_log(
-      play(steps),
-      0,
-      "flame proven: heating",
-      """
-        0:01:00.0  > power on
-        0:01:01.0  > power off
-        0:01:06.0  > power on
-        0:01:06.0  powered up: clearing the flue
-        0:01:16.0  standing by
-        """,
-    )
+    expect_log(play(steps), 0, sound_until("flame proven: heating"), """
+      0:01:00.0  > power on
+      0:01:01.0  > power off
+      0:01:06.0  > power on
+      0:01:06.0  powered up: clearing the flue
+      0:01:16.0  standing by
+      """)
   })
 }
 
@@ -237,31 +252,6 @@ test "a kill, a power loss or a failing disk never earns another spark" with sce
   })
 }
 
-const sound_start = """
-  0:00:00.0  powered up: clearing the flue
-  0:00:00.0  > demand on
-  0:00:10.0  standing by
-  0:00:10.1  checking that the sensors are at rest
-  0:00:13.1  fan on
-  0:00:14.9  fan up to speed
-  0:00:15.5  airflow proven: outlet valve open, to vent
-  0:00:18.5  testing the inlet valve
-  0:00:22.5  inlet valve open, to fill
-  0:00:25.5  testing the outlet valve
-  0:00:29.5  both valves hold: purging
-  0:00:44.5  igniter on
-  0:00:45.0  gas on
-  0:00:45.4  flame seen: igniter off
-  0:00:48.4  flame proven: heating
-  0:01:48.4  flame steady for a minute
-  """
-
-// Expects the log of a sound start as far as `stage`, and then `rest`.
-fn expect_log(outcome: CommandResult, exit_code: u8, stage: Str, rest: Str) {
-  expect outcome
-    == CommandResult { exit_code, stdout: "{sound_start.cut_text(stage).0}{stage}\n{rest}\n" }
-}
-
 fn expect_stuck_note(readings: Str) {
   stdout = """
     LOCKED OUT: the flame circuit was stuck on.
@@ -282,16 +272,11 @@ fn expect_stuck_note(readings: Str) {
 test "a flame circuit that sticks during a burn locks out once, until it's reset" with scenarios {
   with_tool(() => {
     outcome = play("demand on\nwait 2m\nfault flame_circuit_stuck\nfault draught\nwait 1h\n")
-    expect_log(
-      outcome,
-      1,
-      "flame steady for a minute",
-      """
-        0:02:00.0  > fault flame_circuit_stuck
-        0:02:00.0  > fault draught
-        0:02:00.1  LOCKED OUT: the flame circuit was stuck on
-        """,
-    )
+    expect_log(outcome, 1, sound_until("flame steady for a minute"), """
+      0:02:00.0  > fault flame_circuit_stuck
+      0:02:00.0  > fault draught
+      0:02:00.1  LOCKED OUT: the flame circuit was stuck on
+      """)
     expect_stuck_note("1.8 s    0.6 s    0.5 s    0.4 s   4.8 µA   0.0 µA")
 
     mending = "fault flame_circuit_stuck\ndemand on\nwait 1m\nfix flame_circuit_stuck\nwait 5s\n"
@@ -325,15 +310,10 @@ test "a flame circuit that sticks during a burn locks out once, until it's reset
 test "a flame circuit that sticks as the gas comes on proves no flame" with scenarios {
   with_tool(() => {
     outcome = play("demand on\nwait 45s\nfault flame_circuit_stuck\nwait 1m\n", "--attempts 5")
-    expect_log(
-      outcome,
-      1,
-      "gas on",
-      """
-        0:00:45.0  > fault flame_circuit_stuck
-        0:00:45.1  LOCKED OUT: the flame circuit was stuck on
-        """,
-    )
+    expect_log(outcome, 1, sound_until("gas on"), """
+      0:00:45.0  > fault flame_circuit_stuck
+      0:00:45.1  LOCKED OUT: the flame circuit was stuck on
+      """)
     expect_stuck_note("1.8 s    0.6 s    0.5 s        -        -   0.0 µA")
   })
 }
@@ -342,34 +322,24 @@ test "a stuck flame circuit comes before another failure and the demand's end" w
   with_tool(() => {
     upsets = "fault flame_circuit_stuck\nfault air_switch_stuck_open\ndemand off\n"
     steps = "demand on\nwait 1m\n{upsets}wait 1\nfix flame_circuit_stuck\nwait 20s\n"
-    expect_log(
-      play(steps, "--flame-loss 10"),
-      1,
-      "flame proven: heating",
-      """
-        0:01:00.0  > fault flame_circuit_stuck
-        0:01:00.0  > fault air_switch_stuck_open
-        0:01:00.0  > demand off
-        0:01:00.1  LOCKED OUT: the flame circuit was stuck on
-        0:01:00.1  > fix flame_circuit_stuck
-        0:01:10.1  waiting for a reset
-        """,
-    )
+    expect_log(play(steps, "--flame-loss 10"), 1, sound_until("flame proven: heating"), """
+      0:01:00.0  > fault flame_circuit_stuck
+      0:01:00.0  > fault air_switch_stuck_open
+      0:01:00.0  > demand off
+      0:01:00.1  LOCKED OUT: the flame circuit was stuck on
+      0:01:00.1  > fix flame_circuit_stuck
+      0:01:10.1  waiting for a reset
+      """)
   })
 }
 
 test "a flame circuit that sticks with the gas off is a false flame" with scenarios {
   with_tool(() => {
     outcome = play("demand on\nwait 35s\nfault flame_circuit_stuck\nwait 1m\n")
-    expect_log(
-      outcome,
-      1,
-      "both valves hold: purging",
-      """
-        0:00:35.0  > fault flame_circuit_stuck
-        0:00:35.1  LOCKED OUT: a flame was sensed with the gas off
-        """,
-    )
+    expect_log(outcome, 1, sound_until("both valves hold: purging"), """
+      0:00:35.0  > fault flame_circuit_stuck
+      0:00:35.1  LOCKED OUT: a flame was sensed with the gas off
+      """)
   })
 }
 
@@ -378,7 +348,7 @@ test "a flame that goes out isn't blamed on a circuit that works" with scenarios
     expect_log(
       play("demand on\nwait 1m\nfault draught\nwait 5s\n"),
       0,
-      "flame proven: heating",
+      sound_until("flame proven: heating"),
       """
         0:01:00.0  > fault draught
         0:01:00.8  attempt 1 of 3 failed: the flame went out
@@ -394,31 +364,21 @@ test "a flame that the rod can't see still shuts the valves when it goes out" wi
       ("rod_damp", "current leaked both ways through the flame rod"),
     )
     outcome = play("demand on\nwait 45s\nfault {fault}\nwait 1s\nfault draught\nwait 5s\n")
-    expect_log(
-      outcome,
-      0,
-      "gas on",
-      """
-        0:00:45.0  > fault {fault}
-        0:00:46.0  > fault draught
-        0:00:46.8  attempt 1 of 3 failed: {symptom}
-        """,
-    )
+    expect_log(outcome, 0, sound_until("gas on"), """
+      0:00:45.0  > fault {fault}
+      0:00:46.0  > fault draught
+      0:00:46.8  attempt 1 of 3 failed: {symptom}
+      """)
   })
 }
 
 test "a flame that the rod can't see, and that stays alight, gets the whole trial" with scenarios {
   with_tool(() => {
     outcome = play("demand on\nwait 45s\nfault rod_dirty\nwait 5s\n", "--flame-loss 1")
-    expect_log(
-      outcome,
-      0,
-      "gas on",
-      """
-        0:00:45.0  > fault rod_dirty
-        0:00:48.0  attempt 1 of 3 failed: the flame current was too faint to trust
-        """,
-    )
+    expect_log(outcome, 0, sound_until("gas on"), """
+      0:00:45.0  > fault rod_dirty
+      0:00:48.0  attempt 1 of 3 failed: the flame current was too faint to trust
+      """)
   })
 }
 
@@ -427,7 +387,7 @@ test "a valve that starts to leak during the purge locks out before the spark" w
     expect_log(
       play("demand on\nwait 30s\nfault outlet_leak\nwait 10s\n"),
       1,
-      "both valves hold: purging",
+      sound_until("both valves hold: purging"),
       """
         0:00:30.0  > fault outlet_leak
         0:00:32.8  LOCKED OUT: pressure fell between the shut valves
@@ -473,18 +433,13 @@ test "a burner that's starved of gas isn't blamed on its igniter" with scenarios
 test "a press that begins just as the lockout is logged ends it" with scenarios {
   with_tool(() => {
     steps = "demand on\nwait 45s\nfault draught\nwait 3s\nbutton down\nwait 5s\nbutton up\nwait 1\n"
-    expect_log(
-      play(steps, "--attempts 1"),
-      0,
-      "gas on",
-      """
-        0:00:45.0  > fault draught
-        0:00:48.0  LOCKED OUT: the burner didn't light
-        0:00:48.0  > button down
-        0:00:53.0  > button up
-        0:00:53.1  reset
-        """,
-    )
+    expect_log(play(steps, "--attempts 1"), 0, sound_until("gas on"), """
+      0:00:45.0  > fault draught
+      0:00:48.0  LOCKED OUT: the burner didn't light
+      0:00:48.0  > button down
+      0:00:53.0  > button up
+      0:00:53.1  reset
+      """)
   })
 }
 
@@ -494,7 +449,7 @@ test "an air switch that sticks closed fails the attempt, so it can't hide a blo
     expect_log(
       play("demand on\nwait 20s\nfault air_switch_stuck_closed\nfault flue_blocked\nwait 1h\n"),
       1,
-      "testing the inlet valve",
+      sound_until("testing the inlet valve"),
       """
         0:00:20.0  > fault air_switch_stuck_closed
         0:00:20.0  > fault flue_blocked
@@ -556,17 +511,7 @@ test "a gas switch that sticks while filling doesn't hide a leaking outlet" with
   with_tool(() => {
     faults = "fault outlet_leak\ndemand on\nwait 24s\nfault gas_switch_stuck_closed\nwait 1m\n"
     outcome = play("{faults}fix outlet_leak\nfix gas_switch_stuck_closed\n{press_reset}wait 1m\n")
-    log_text = """
-      0:00:00.0  powered up: clearing the flue
-      0:00:00.0  > fault outlet_leak
-      0:00:00.0  > demand on
-      0:00:10.0  standing by
-      0:00:10.1  checking that the sensors are at rest
-      0:00:13.1  fan on
-      0:00:14.9  fan up to speed
-      0:00:15.5  airflow proven: outlet valve open, to vent
-      0:00:18.5  testing the inlet valve
-      0:00:22.5  inlet valve open, to fill
+    expect_log(outcome, 0, sound_until("inlet valve open, to fill", faults: ["outlet_leak"]), """
       0:00:24.0  > fault gas_switch_stuck_closed
       0:00:25.5  testing the outlet valve
       0:00:29.5  LOCKED OUT: pressure fell between the shut valves
@@ -588,9 +533,7 @@ test "a gas switch that sticks while filling doesn't hide a leaking outlet" with
       0:02:04.1  gas on
       0:02:04.5  flame seen: igniter off
       0:02:07.5  flame proven: heating
-
-      """
-    expect outcome == CommandResult { stdout: log_text }
+      """)
 
     stdout = """
       Ready to heat.
@@ -616,32 +559,23 @@ const possible_leak =
 
 test "a leak's note stays urgent through a reset, a power cut and failed starts" with scenarios {
   with_tool(() => {
-    stdout = """
-      0:00:00.0  powered up: clearing the flue
-      0:00:00.0  > fault inlet_leak
-      0:00:00.0  > fault outlet_leak
-      0:00:00.0  > fault gas_low 60%
-      0:00:00.0  > demand on
-      0:00:10.0  standing by
-      0:00:10.1  checking that the sensors are at rest
-      0:00:13.1  fan on
-      0:00:14.9  fan up to speed
-      0:00:15.5  airflow proven: outlet valve open, to vent
-      0:00:18.5  testing the inlet valve
-      0:00:22.5  LOCKED OUT: pressure rose between the shut valves
-      0:00:32.5  waiting for a reset
-      0:04:00.0  > demand off
-      0:04:00.0  > button down
-      0:04:05.0  > button up
-      0:04:05.1  reset
-      0:04:05.1  > power off
-      0:05:05.1  > power on
-      0:05:05.1  powered up: clearing the flue
-      0:05:15.1  standing by
-
+    expect_log(
+      play("{two_leaks}demand off\n{press_reset}wait 1\npower off\nwait 1m\npower on\nwait 1m"),
+      0,
+      sound_until("testing the inlet valve", faults: ["inlet_leak", "outlet_leak", "gas_low 60%"]),
       """
-    expect play("{two_leaks}demand off\n{press_reset}wait 1\npower off\nwait 1m\npower on\nwait 1m")
-      == CommandResult { stdout }
+        0:00:22.5  LOCKED OUT: pressure rose between the shut valves
+        0:00:32.5  waiting for a reset
+        0:04:00.0  > demand off
+        0:04:00.0  > button down
+        0:04:05.0  > button up
+        0:04:05.1  reset
+        0:04:05.1  > power off
+        0:05:05.1  > power on
+        0:05:05.1  powered up: clearing the flue
+        0:05:15.1  standing by
+        """,
+    )
 
     rest = """
 
@@ -800,24 +734,19 @@ test "a visit that's recorded during another command loses nothing of either" wi
 
 // The flue is blocked, and the air switch is replaced in vain.
 fn try_air_switch() {
-  first_log = """
-    0:00:00.0  powered up: clearing the flue
-    0:00:00.0  > fault flue_blocked
-    0:00:00.0  > demand on
-    0:00:10.0  standing by
-    0:00:10.1  checking that the sensors are at rest
-    0:00:13.1  fan on
-    0:00:14.9  fan up to speed
-    0:00:19.9  LOCKED OUT: the fan ran, but the air switch didn't close
-    0:00:29.9  waiting for a reset
-
+  expect_log(
+    play("fault flue_blocked\ndemand on\nwait 1m\n", "--attempts 1"),
+    1,
+    sound_until("fan up to speed", faults: ["flue_blocked"]),
     """
-  expect play("fault flue_blocked\ndemand on\nwait 1m\n", "--attempts 1")
-    == CommandResult { exit_code: 1, stdout: first_log }
+      0:00:19.9  LOCKED OUT: the fan ran, but the air switch didn't close
+      0:00:29.9  waiting for a reset
+      """,
+  )
   expect run_command("record flat air_switch mended")
     == CommandResult { exit_code: 1, stdout: "Recorded.\n" }
 
-  second_log = """
+  stdout = """
     0:00:00.0  powered up LOCKED OUT: the fan ran, but the air switch didn't close
     0:00:00.0  > fault flue_blocked
     0:00:10.0  waiting for a reset
@@ -832,7 +761,7 @@ fn try_air_switch() {
 
     """
   steps = "fault flue_blocked\nwait 20s\nbutton down\nwait 3s\nbutton up\ndemand on\nwait 15s\n"
-  expect play(steps) == CommandResult { stdout: second_log }
+  expect play(steps) == CommandResult { stdout }
 }
 
 test "once the air switch has been tried, the note sends for the flue" with scenarios {
@@ -863,40 +792,29 @@ test "once the air switch has been tried, the note sends for the flue" with scen
 
 // The inlet leaks in the folder `leak`, and is mended.
 fn mend_leak() {
-  stdout = """
-    0:00:00.0  powered up: clearing the flue
-    0:00:00.0  > fault igniter_worn 50%
-    0:00:00.0  > demand on
-    0:00:10.0  standing by
-    0:00:10.1  checking that the sensors are at rest
-    0:00:13.1  fan on
-    0:00:14.9  fan up to speed
-    0:00:15.5  airflow proven: outlet valve open, to vent
-    0:00:18.5  testing the inlet valve
-    0:00:22.5  inlet valve open, to fill
-    0:00:25.5  testing the outlet valve
-    0:00:29.5  both valves hold: purging
-    0:00:44.5  igniter on
-    0:00:45.0  gas on
-    0:00:47.4  flame seen: igniter off
-    0:00:50.4  flame proven: heating
-    0:01:00.0  > demand off
-    0:01:00.0  > fault inlet_leak
-    0:01:00.1  valves shut: clearing the flue
-    0:01:10.1  standing by
-    0:01:20.0  > demand on
-    0:01:20.1  checking that the sensors are at rest
-    0:01:23.1  fan on
-    0:01:24.9  fan up to speed
-    0:01:25.5  airflow proven: outlet valve open, to vent
-    0:01:28.5  testing the inlet valve
-    0:01:29.1  LOCKED OUT: pressure rose between the shut valves
-    0:01:39.1  waiting for a reset
-
-    """
   input = "fault igniter_worn 50%\ndemand on\nwait 1m\ndemand off\n"
     + "fault inlet_leak\nwait 20s\ndemand on\nwait 1m\n"
-  expect run_command("run leak -", input) == CommandResult { exit_code: 1, stdout }
+  expect_log(
+    run_command("run leak -", input),
+    1,
+    sound_until("gas on", faults: ["igniter_worn 50%"]),
+    """
+      0:00:47.4  flame seen: igniter off
+      0:00:50.4  flame proven: heating
+      0:01:00.0  > demand off
+      0:01:00.0  > fault inlet_leak
+      0:01:00.1  valves shut: clearing the flue
+      0:01:10.1  standing by
+      0:01:20.0  > demand on
+      0:01:20.1  checking that the sensors are at rest
+      0:01:23.1  fan on
+      0:01:24.9  fan up to speed
+      0:01:25.5  airflow proven: outlet valve open, to vent
+      0:01:28.5  testing the inlet valve
+      0:01:29.1  LOCKED OUT: pressure rose between the shut valves
+      0:01:39.1  waiting for a reset
+      """,
+  )
   expect run_command("record leak inlet_valve mended")
     == CommandResult { exit_code: 1, stdout: "Recorded.\n" }
 }
@@ -1036,14 +954,9 @@ const no_starts = "\nNo starts are on record.\n"
 
 // The air switch fails a start and is replaced, and the boiler heats.
 fn mend_air_switch() {
-  stdout = """
-    0:00:00.0  powered up: clearing the flue
-    0:00:00.0  > fault air_switch_stuck_open
-    0:00:00.0  > demand on
-    0:00:10.0  standing by
-    0:00:10.1  checking that the sensors are at rest
-    0:00:13.1  fan on
-    0:00:14.9  fan up to speed
+  steps = "fault air_switch_stuck_open\ndemand on\nwait 25s\n"
+    + "fix air_switch_stuck_open\nwait 50s\ndemand off\nwait 1\n"
+  expect_log(play(steps), 0, sound_until("fan up to speed", faults: ["air_switch_stuck_open"]), """
     0:00:19.9  attempt 1 of 3 failed: the fan ran, but the air switch didn't close
     0:00:25.0  > fix air_switch_stuck_open
     0:00:29.9  standing by
@@ -1061,11 +974,7 @@ fn mend_air_switch() {
     0:01:08.3  flame proven: heating
     0:01:15.0  > demand off
     0:01:15.1  valves shut: clearing the flue
-
-    """
-  steps = "fault air_switch_stuck_open\ndemand on\nwait 25s\n"
-    + "fix air_switch_stuck_open\nwait 50s\ndemand off\nwait 1\n"
-  expect play(steps) == CommandResult { stdout }
+    """)
   expect run_command("record flat air_switch mended") == CommandResult { stdout: "Recorded.\n" }
 }
 
@@ -1087,32 +996,23 @@ test "a failed attempt still counts toward a lockout after clearing" with scenar
     expect run_command("clear flat") == cleared
 
     steps = "fault fan_worn\ndemand on\nwait 20s\n"
-    start = """
-      0:00:00.0  > fault fan_worn
-      0:00:00.0  > demand on
-      0:00:10.0  standing by
-      0:00:10.1  checking that the sensors are at rest
-      0:00:13.1  fan on
-      """
-    first_log = """
-      0:00:00.0  powered up: clearing the flue
-      {start}
-      0:00:18.1  attempt 1 of 3 failed: the fan wasn't up to speed
-
-      """
-    expect play(steps) == CommandResult { stdout: first_log }
+    expect_log(
+      play(steps),
+      0,
+      sound_until("fan on", faults: ["fan_worn"]),
+      "0:00:18.1  attempt 1 of 3 failed: the fan wasn't up to speed",
+    )
     expect run_command("clear flat") == cleared
     expect run_command("notes flat")
       == CommandResult { stdout: "Not locked out, but 1 attempt has failed.\n{no_starts}" }
     expect run_command("desk flat") == CommandResult { stdout: "flat: ok\n" }
 
-    second_log = """
-      0:00:00.0  powered up after 1 failed attempt
-      {start}
-      0:00:18.1  LOCKED OUT: the fan wasn't up to speed
-
-      """
-    expect play(steps, "--attempts 2") == CommandResult { exit_code: 1, stdout: second_log }
+    expect_log(
+      play(steps, "--attempts 2"),
+      1,
+      sound_until("fan on", faults: ["fan_worn"], power_up: "powered up after 1 failed attempt"),
+      "0:00:18.1  LOCKED OUT: the fan wasn't up to speed",
+    )
     expect run_command("clear flat") == not_cleared
   })
 }
@@ -1358,31 +1258,25 @@ test "the desk lists a folder that's replaced before it has been read as it now 
 
 // The inlet leaks, the boiler is reset, and then its fan fails a start.
 fn hide_leak() {
-  stdout = """
-    0:00:00.0  powered up: clearing the flue
-    0:00:00.0  > fault inlet_leak
-    0:00:00.0  > demand on
-    0:00:10.0  standing by
-    0:00:10.1  checking that the sensors are at rest
-    0:00:13.1  fan on
-    0:00:14.9  fan up to speed
-    0:00:15.5  airflow proven: outlet valve open, to vent
-    0:00:18.5  testing the inlet valve
-    0:00:19.1  LOCKED OUT: pressure rose between the shut valves
-    0:00:29.1  waiting for a reset
-    0:01:00.0  > demand off
-    0:01:00.0  > button down
-    0:01:03.0  > button up
-    0:01:03.1  reset
-    0:01:03.1  > fault fan_worn
-    0:01:03.1  > demand on
-    0:01:03.2  checking that the sensors are at rest
-    0:01:06.2  fan on
-    0:01:11.2  attempt 1 of 3 failed: the fan wasn't up to speed
-
-    """
   steps = "{leak}demand off\nbutton down\nwait 3s\nbutton up\nwait 1\n"
-  expect play("{steps}fault fan_worn\ndemand on\nwait 10s\n") == CommandResult { stdout }
+  expect_log(
+    play("{steps}fault fan_worn\ndemand on\nwait 10s\n"),
+    0,
+    sound_until("testing the inlet valve", faults: ["inlet_leak"]),
+    """
+      0:00:19.1  LOCKED OUT: pressure rose between the shut valves
+      0:00:29.1  waiting for a reset
+      0:01:00.0  > demand off
+      0:01:00.0  > button down
+      0:01:03.0  > button up
+      0:01:03.1  reset
+      0:01:03.1  > fault fan_worn
+      0:01:03.1  > demand on
+      0:01:03.2  checking that the sensors are at rest
+      0:01:06.2  fan on
+      0:01:11.2  attempt 1 of 3 failed: the fan wasn't up to speed
+      """,
+  )
 }
 
 test "an urgent note and the desk name the valve, however many starts fail for another cause"
@@ -1470,28 +1364,19 @@ test "a fan that was found sound is checked again once it's slow" with scenarios
 
 test "a supply that comes back late in the trial isn't blamed on the igniter" with scenarios {
   with_tool(() => {
-    stdout = """
-      0:00:00.0  powered up: clearing the flue
-      0:00:00.0  > fault gas_low 45%
-      0:00:00.0  > demand on
-      0:00:10.0  standing by
-      0:00:10.1  checking that the sensors are at rest
-      0:00:13.1  fan on
-      0:00:14.9  fan up to speed
-      0:00:15.5  airflow proven: outlet valve open, to vent
-      0:00:18.5  testing the inlet valve
-      0:00:22.5  inlet valve open, to fill
-      0:00:25.5  testing the outlet valve
-      0:00:29.5  both valves hold: purging
-      0:00:44.0  > fault gas_low
-      0:00:44.5  igniter on
-      0:00:45.0  gas on
-      0:00:47.3  > fix gas_low
-      0:00:48.0  attempt 1 of 3 failed: no pressure came with the inlet valve open
-
-      """
     dip = "fault gas_low\nwait 33\nfix gas_low\nwait 2s\n"
-    expect play("fault gas_low 45%\ndemand on\nwait 44s\n{dip}") == CommandResult { stdout }
+    expect_log(
+      play("fault gas_low 45%\ndemand on\nwait 44s\n{dip}"),
+      0,
+      sound_until("both valves hold: purging", faults: ["gas_low 45%"]),
+      """
+        0:00:44.0  > fault gas_low
+        0:00:44.5  igniter on
+        0:00:45.0  gas on
+        0:00:47.3  > fix gas_low
+        0:00:48.0  attempt 1 of 3 failed: no pressure came with the inlet valve open
+        """,
+    )
     expect run_command("desk flat") == CommandResult { stdout: "flat: failing, check gas_supply\n" }
   })
 }
