@@ -1,4 +1,4 @@
-// These tests run the real main on a simulated machine.
+// Runs the real main on a simulated machine, for the tests of each command in commands/.
 import file_details
 import sim
 import server/scenarios {
@@ -6,9 +6,9 @@ import server/scenarios {
   run_command, write_file,
 }
 
-const dead_igniter = "fault igniter_worn\ndemand on\nwait 3m\n"
+pub const dead_igniter = "fault igniter_worn\ndemand on\nwait 3m\n"
 
-fn with_tool(scene: fn()) {
+pub fn with_tool(scene: fn()) {
   scenarios.run(
     main,
     autostart: false,
@@ -17,7 +17,7 @@ fn with_tool(scene: fn()) {
   )
 }
 
-fn play(steps: Str, options: Str = "") -> CommandResult {
+pub fn play(steps: Str, options: Str = "") -> CommandResult {
   run_command("run flat - {options}", input: steps)
 }
 
@@ -40,7 +40,7 @@ const sound_stages = """
 
 // The log of a script that gives those faults and calls for heat, as far as `stage`. Until then,
 // the start goes just as a sound one does.
-fn sound_until(
+pub fn sound_until(
   stage: Str,
   faults: [Str] = [],
   power_up: Str = "powered up: clearing the flue",
@@ -51,104 +51,8 @@ fn sound_until(
 }
 
 // Expects the whole log to be `opening` and then `rest`, with nothing on standard error.
-fn expect_log(outcome: CommandResult, exit_code: u8, opening: Str, rest: Str) {
+pub fn expect_log(outcome: CommandResult, exit_code: u8, opening: Str, rest: Str) {
   expect outcome == CommandResult { exit_code, stdout: "{opening}{rest}\n" }
-}
-
-test "a sound boiler lights, heats and shuts down" with scenarios {
-  with_tool(() => {
-    expect_log(
-      play("demand on\nwait 2m\ndemand off\nwait 20s"),
-      0,
-      sound_until("flame steady for a minute"),
-      """
-        0:02:00.0  > demand off
-        0:02:00.1  valves shut: clearing the flue
-        0:02:10.1  standing by
-        """,
-    )
-  })
-}
-
-test "the options set the purge, the flame's grace and the attempts" with scenarios {
-  with_tool(() => {
-    outcome =
-      play("demand on\nwait 2m\nfault draught\nwait 1s", "--purge 300 --flame-loss 2 --attempts 1")
-    expect outcome.stdout.contains("0:00:59.5  igniter on\n")
-    expect outcome.stdout.contains("0:02:00.2  LOCKED OUT: the flame went out\n")
-    expect outcome.exit_code == 1
-  })
-}
-
-test "a lockout outlasts the command and a larger allowance, until the button is pressed"
-    with scenarios {
-  with_tool(() => {
-    expect run_command("run flat dead").exit_code == 1
-
-    outcome = run_command("run flat heat --attempts 5")
-    expect outcome.exit_code == 1 and not outcome.stdout.contains("fan on")
-
-    outcome_after_press = play("demand on\nwait 1\nbutton down\nwait 3s\nbutton up\nwait 1m")
-    expect outcome_after_press.exit_code == 0
-    expect outcome_after_press.stdout.contains("flame proven")
-  })
-}
-
-test "runs with different allowances share one count of attempts" with scenarios {
-  with_tool(() => {
-    // Each run is cut off in its first ignition.
-    (allowances, sparks) = each(
-      ("1 5 5 5 5 5", 1),
-      ("2 5 5 5 5 5", 5),
-      ("5 2 5 5 5 5", 2),
-      ("5 5 5 1 5 5", 4),
-      ("2 3 4 5 5 5", 5),
-    )
-    var log_text = ""
-    for allowed in allowances.words() {
-      log_text += play("demand on\nwait 46s\n", "--attempts {allowed}").stdout
-    }
-
-    expect log_text.count("igniter on") == sparks
-    expect run_command("notes flat").exit_code == 1
-  })
-}
-
-test "a power cut during each ignition ends in a lockout" with scenarios {
-  with_tool(() => {
-    outcome = play("demand on\n" + "wait 46s\npower off\nwait 1\npower on\n".repeat(5))
-    expect outcome.exit_code == 1 and outcome.stdout.count("igniter on") == 3
-    expect outcome.stdout.contains("powered up after 2 failed attempts")
-  })
-}
-
-test "power cuts while it's heating never lock a sound boiler out" with scenarios {
-  with_tool(() => {
-    outcome = play("demand on\n" + "wait 1m\npower off\npower on\n".repeat(6))
-    expect outcome.exit_code == 0 and outcome.stdout.count("flame proven") == 6
-  })
-}
-
-test "switching on the power restarts the controller only if it was off" with scenarios {
-  with_tool(() => {
-    steps = "demand on\nwait 1m\npower on\nwait 1s\npower off\nwait 5s\npower on\nwait 10s\n"
-    expect_log(play(steps), 0, sound_until("flame proven: heating"), """
-      0:01:00.0  > power on
-      0:01:01.0  > power off
-      0:01:06.0  > power on
-      0:01:06.0  powered up: clearing the flue
-      0:01:16.0  standing by
-      """)
-  })
-}
-
-test "a damaged memory is a lockout, and is left as it was" with scenarios {
-  with_tool(() => {
-    write_file("flat/memory", "rubbish")
-    outcome = run_command("run flat heat")
-    expect outcome.exit_code == 1 and outcome.stdout.contains("memory was damaged")
-    expect read_file("flat/memory") == "rubbish"
-  })
 }
 
 test "a memory that can't be read isn't taken for a new boiler" with scenarios {
@@ -158,40 +62,6 @@ test "a memory that can't be read isn't taken for a new boiler" with scenarios {
       each("run flat heat", "notes flat", "reset flat", "record flat fan sound", "clear flat")
     )
     expect outcome.exit_code == 2 and outcome.stdout == ""
-  })
-}
-
-test "a mistake in the script or the options runs nothing" with scenarios {
-  with_tool(() => {
-    expect play("{dead_igniter}wait a bit").stderr.starts_with("boiler: line 4: expected wait")
-    expect play("{dead_igniter}fix it") == CommandResult {
-      exit_code: 2,
-      stderr: "boiler: line 4: there's no such fault (`boiler faults` lists them)\n",
-    }
-
-    expect run_command("run flat nothing")
-      == CommandResult { exit_code: 2, stderr: "boiler: \"nothing\": no such file or folder\n" }
-    expect play(dead_igniter, each("--purge 99", "--flame-loss 11", "--attempts 0")).exit_code == 2
-    expect read_file("flat/memory") is none
-  })
-}
-
-test "with a full disk, it shuts down before it sparks" with scenarios {
-  with_tool(() => {
-    _ = play("")
-    scenarios.set_disk_fault(:full)
-    outcome = run_command("run flat heat")
-    expect outcome.exit_code == 3 and outcome.stdout.ends_with("purging\n")
-  })
-}
-
-test "two runs at once can't spend the same attempts" with scenarios {
-  with_tool(() => {
-    _ = play("")
-    check_concurrent(
-      "run flat dead",
-      each("run flat dead", "run flat heat", "notes flat", "reset flat"),
-    )
   })
 }
 
@@ -239,16 +109,6 @@ test "whatever fails, a reset happens completely or not at all" with scenarios {
   with_tool(() => {
     _ = run_command("run flat dead")
     check_all_or_nothing("reset flat", reads: ["notes flat"])
-  })
-}
-
-test "a kill, a power loss or a failing disk never earns another spark" with scenarios {
-  with_tool(() => {
-    first = simulate(() => run_command("run flat dead"))
-    scenarios.power_loss()
-    second = run_command("run flat dead")
-    expect first.stdout.count("igniter on") + second.stdout.count("igniter on") <= 3
-    expect second.exit_code == 1 and not second.stdout.contains("damaged")
   })
 }
 
@@ -427,19 +287,6 @@ test "a burner that's starved of gas isn't blamed on its igniter" with scenarios
   with_tool(() => {
     _ = play("fault igniter_worn 10%\nfault gas_low 45%\ndemand on\nwait 4m\n")
     expect run_command("notes flat").stdout.contains("Check first, in this order:\n1. gas supply")
-  })
-}
-
-test "a press that begins just as the lockout is logged ends it" with scenarios {
-  with_tool(() => {
-    steps = "demand on\nwait 45s\nfault draught\nwait 3s\nbutton down\nwait 5s\nbutton up\nwait 1\n"
-    expect_log(play(steps, "--attempts 1"), 0, sound_until("gas on"), """
-      0:00:45.0  > fault draught
-      0:00:48.0  LOCKED OUT: the burner didn't light
-      0:00:48.0  > button down
-      0:00:53.0  > button up
-      0:00:53.1  reset
-      """)
   })
 }
 
