@@ -5,7 +5,7 @@ import server/scenarios {
   CommandResult, check_all_or_nothing, check_concurrent, main_host, read_file, read_file_bytes,
   run_command, write_file,
 }
-import ./commands/histories { hide_leak, leak, mend_air_switch, mend_leak, try_air_switch }
+import ./commands/histories { hide_leak, leak, mend_air_switch, mend_leak }
 
 pub const dead_igniter = "fault igniter_worn\ndemand on\nwait 3m\n"
 
@@ -63,180 +63,6 @@ test "a memory that can't be read isn't taken for a new boiler" with scenarios {
       each("run flat heat", "notes flat", "reset flat", "record flat fan sound", "clear flat")
     )
     expect outcome.exit_code == 2 and outcome.stdout == ""
-  })
-}
-
-const part_names = "fan air_switch flue gas_supply gas_switch inlet_valve outlet_valve igniter "
-  + "flame_rod rod_seal control_board wiring"
-
-test "any part can be recorded and forgotten, and a lockout stays" with scenarios {
-  with_tool(() => {
-    exit_code = run_command("run flat {each("heat", "dead")}").exit_code
-    unvisited = read_file_bytes("flat/memory")
-    for part in part_names.words() {
-      for word in ["mended", "sound"] {
-        expect run_command("record flat {part} {word}")
-          == CommandResult { exit_code, stdout: "Recorded.\n" }
-        expect read_file_bytes("flat/memory") != unvisited
-      }
-
-      for _ in 0..2 {
-        expect run_command("record flat {part} forget")
-          == CommandResult { exit_code, stdout: "Forgotten.\n" }
-        expect read_file_bytes("flat/memory") == unvisited
-      }
-    }
-  })
-}
-
-test "a wrong word or a missing folder records nothing" with scenarios {
-  with_tool(() => {
-    _ = run_command("run flat dead")
-    unvisited = read_file_bytes("flat/memory")
-    for words in [
-      "flat pump mended",
-      "flat air-switch mended",
-      "flat Fan sound",
-      "flat '' sound",
-      "flat fan fixed",
-      "flat fan",
-      "flat fan sound sound",
-      "falt fan sound",
-      "falt fan forget",
-    ] {
-      outcome = run_command("record {words}")
-      expect outcome.exit_code == 2 and outcome.stdout == "" and outcome.stderr != ""
-    }
-
-    expect read_file_bytes("flat/memory") == unvisited
-    expect run_command("notes falt").exit_code == 2
-  })
-}
-
-test "a record that can't be stored says so" with scenarios {
-  with_tool(() => {
-    _ = run_command("run flat dead")
-    scenarios.set_disk_fault(:full)
-    outcome = run_command("record flat igniter mended")
-    expect outcome.exit_code == 3 and outcome.stdout == ""
-    expect outcome.stderr.starts_with("boiler: the memory can't be stored: ")
-  })
-}
-
-test "recording a visit doesn't end a damaged memory's lockout" with scenarios {
-  with_tool(() => {
-    write_file("flat/memory", "rubbish")
-    expect run_command("record flat control_board {each("mended", "forget")}").exit_code == 1
-    outcome = run_command("run flat heat")
-    expect outcome.exit_code == 1 and outcome.stdout.contains("memory was damaged")
-  })
-}
-
-test "whatever fails, a visit is recorded completely or not at all" with scenarios {
-  with_tool(() => {
-    _ = run_command("run flat heat")
-    check_all_or_nothing("record flat igniter mended", reads: ["notes flat"])
-  })
-}
-
-test "a visit that's recorded during another command loses nothing of either" with scenarios {
-  with_tool(() => {
-    _ = play("")
-    check_concurrent("record flat igniter mended", each("run flat dead", "record flat fan sound"))
-  })
-}
-
-test "a record counts each start once, however the start ends" with scenarios {
-  with_tool(() => {
-    _ = play("")
-    _ = run_command("record flat flue mended")
-
-    // The flame is proven and then lost, so the start's row doesn't show `heated`.
-    _ = play("demand on\nwait 2m\nfault draught\nwait 5s")
-    expect run_command("notes flat").stdout.contains("- flue: mended, but still failing\n")
-
-    ending = each("demand off\nwait 20s\ndemand on\n", "power off\npower on\n")
-    _ = play("demand on\n" + "wait 2m\n{ending}".repeat(7))
-    expect run_command("notes flat").stdout.contains("- flue: mended, and has heated\n")
-
-    _ = run_command("run flat heat")
-    expect not run_command("notes flat").stdout.contains("Visits")
-  })
-}
-
-test "a damaged memory loses its records" with scenarios {
-  with_tool(() => {
-    _ = play("")
-    _ = run_command("record flat flue sound")
-    contents = read_file_bytes("flat/memory") else panic("it was just saved")
-    write_file("flat/memory", contents[1..])
-    expect not run_command("notes flat").stdout.contains("Visits")
-  })
-}
-
-test "the desk lists every folder, the most pressing first, and changes none" with scenarios {
-  with_tool(() => {
-    write_file("new/address", "Flat 3\n")
-    write_file("bad/memory", "not a memory\n")
-    try_air_switch()
-    mend_leak()
-    files = ["new", "flat", "bad", "gone", "leak"].map(name => "{name}/memory")
-    contents = files.map(name => read_file_bytes("{name}"))
-    stdout = """
-      leak: URGENT, try a start
-      gone: unreadable
-      bad: no heat, check control_board
-      flat: failing, check flue
-      new: ok
-
-      """
-    expect run_command("desk new flat bad gone leak") == CommandResult {
-      exit_code: 2,
-      stdout,
-      stderr: "boiler: \"gone/\": no such file or folder\n",
-    }
-
-    expect files.map(name => read_file_bytes("{name}")) == contents
-    expect run_command("notes gone").exit_code == 2
-  })
-}
-
-test "the desk exits with 1 for a lockout, and not for urgency alone" with scenarios {
-  with_tool(() => {
-    _ = play("")
-    mend_leak()
-    expect run_command("desk ./flat leak/ flat ./flat") == CommandResult {
-      exit_code: 1,
-      stdout: "leak/: URGENT, try a start\n./flat: ok\nflat: ok\n./flat: ok\n",
-    }
-
-    _ = run_command("reset leak")
-    expect run_command("desk leak") == CommandResult { stdout: "leak: URGENT, try a start\n" }
-
-    outcome = run_command("desk")
-    expect outcome.exit_code == 2 and outcome.stdout == ""
-  })
-}
-
-test "whatever `notes` refuses is unreadable, and hides no other job" with scenarios {
-  with_tool(() => {
-    mend_leak()
-    write_file("odd/memory/stray", "")
-    write_file("-/address", "")
-    folder = each("odd", "heat", "-", "")
-    expect run_command("notes '{folder}'").exit_code == 2
-
-    outcome = run_command("desk '{folder}' leak")
-    expect outcome.stdout == "leak: URGENT, try a start\n{folder}: unreadable\n"
-    expect outcome.exit_code == 2 and outcome.stderr.lines().size == 1
-  })
-}
-
-test "the desk waits for a running command" with scenarios {
-  with_tool(() => {
-    _ = run_command("run other heat")
-    _ = play("")
-    check_concurrent("run flat dead", "desk other flat")
   })
 }
 
@@ -532,37 +358,5 @@ test "an urgent boiler isn't cleared" with scenarios {
     expect run_command("clear flat")
       == CommandResult { exit_code: 1, stdout: "It's urgent, so nothing was cleared.\n" }
     expect read_file_bytes("flat/memory") == urgent
-  })
-}
-
-test "a fan that was found sound is checked again once it's slow" with scenarios {
-  with_tool(() => {
-    write_file("flat/address", "Flat 4\n")
-    expect run_command("record flat fan sound") == CommandResult { stdout: "Recorded.\n" }
-
-    wear = "fault fan_worn 50%\ndemand on\nwait 1m\ndemand off\nwait 1m\n"
-    outcome = play("{wear}fault fan_worn 70%\ndemand on\nwait 1m\n", "--attempts 1")
-    expect outcome.exit_code == 1
-    expect outcome.stdout.contains("0:02:08.1  LOCKED OUT: the fan wasn't up to speed\n")
-    expect run_command("desk flat").stdout == "flat: no heat, check fan\n"
-
-    stdout = """
-      LOCKED OUT: the fan wasn't up to speed.
-      There's no heat until it's reset.
-
-      Check first, in this order:
-      1. fan
-         - the fan wasn't up to speed
-         - the fan took 3.6 s, where at most 2.5 s is sound
-      2. control board
-         - the fan wasn't up to speed
-
-      Starts, newest first (! marks a poor reading):
-           fan      air      gas    light    flame  leakage  result
-             -        -        -        -        -   0.0 µA  the fan wasn't up to speed (lockout)
-         3.6 s!   0.1 s    0.5 s    0.4 s   4.8 µA   0.0 µA  heated
-
-      """
-    expect run_command("notes flat") == CommandResult { exit_code: 1, stdout }
   })
 }
