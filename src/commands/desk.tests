@@ -3,7 +3,7 @@ import server/scenarios {
   CommandResult, check_concurrent, read_file_bytes, run_command, write_file,
 }
 import /src/main { play, with_tool }
-import ./histories { mend_leak, try_air_switch }
+import ./histories { mend_leak, slight_damp, try_air_switch, two_power_cuts, unvented_leaks }
 
 test "the desk lists every folder, the most pressing first, and changes none" with scenarios {
   with_tool(() => {
@@ -29,6 +29,27 @@ test "the desk lists every folder, the most pressing first, and changes none" wi
 
     expect files.map(name => read_file_bytes("{name}")) == contents
     expect run_command("notes gone").exit_code == 2
+  })
+}
+
+test "the desk watches a damp rod, and rechecks a failure's only part if it was found sound"
+    with scenarios {
+  with_tool(() => {
+    _ = play(two_power_cuts, "--purge 100 --attempts 2")
+    expect run_command("reset flat") == CommandResult { stdout: "The lockout is reset.\n" }
+    expect run_command("record flat wiring sound") == CommandResult { stdout: "Recorded.\n" }
+    _ = run_command("run damp -", input: slight_damp)
+    _ = run_command("run leak -", input: unvented_leaks)
+    stdout = """
+      leak: URGENT, check inlet_valve
+      flat: failing, recheck wiring
+      damp: watch, check rod_seal
+
+      """
+    expect run_command("desk damp flat leak") == CommandResult { exit_code: 1, stdout }
+
+    expect run_command("record flat wiring forget") == CommandResult { stdout: "Forgotten.\n" }
+    expect run_command("desk flat") == CommandResult { stdout: "flat: failing, check wiring\n" }
   })
 }
 

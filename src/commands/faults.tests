@@ -1,7 +1,7 @@
 // `faults`, and what a run makes of each kind: in the air, the valves, the supply and the flame.
 import server/scenarios { CommandResult, run_command }
 import /src/main { expect_log, play, sound_until, with_tool }
-import ./histories { press_reset, two_leaks }
+import ./histories { press_reset, slight_damp, two_leaks, unvented_leaks }
 
 fn expect_stuck_note(readings: Str) {
   stdout = """
@@ -112,6 +112,16 @@ test "two leaking valves lock out before the spark, even with a low supply" with
   })
 }
 
+test "leaks that can't be vented are found as the space fills too soon" with scenarios {
+  with_tool(() => {
+    faults = ["inlet_leak", "outlet_leak", "outlet_stuck_shut", "gas_low 25%"]
+    expect_log(play(unvented_leaks), 1, sound_until("inlet valve open, to fill", faults), """
+      0:00:22.7  LOCKED OUT: gas was already between the valves when the inlet opened
+      0:00:32.7  waiting for a reset
+      """)
+  })
+}
+
 test "gas that escapes on a low supply is an urgent lockout" with scenarios {
   with_tool(() => {
     outcome = play(two_leaks)
@@ -200,6 +210,13 @@ test "a supply that comes back late in the trial isn't blamed on the igniter" wi
         """,
     )
     expect run_command("desk flat") == CommandResult { stdout: "flat: failing, check gas_supply\n" }
+  })
+}
+
+test "a flame is seen through a little damp" with scenarios {
+  with_tool(() => {
+    stdout = sound_until("flame proven: heating", faults: ["rod_damp 10%"])
+    expect play(slight_damp) == CommandResult { stdout }
   })
 }
 

@@ -5,6 +5,15 @@ import /src/main { expect_log, play, sound_until, with_tool }
 pub const leak = "fault inlet_leak\ndemand on\nwait 1m\n"
 pub const two_leaks = "fault inlet_leak\nfault outlet_leak\nfault gas_low 60%\ndemand on\nwait 4m\n"
 pub const press_reset = "button down\nwait 5s\nbutton up\n"
+pub const slight_damp = "fault rod_damp 10%\ndemand on\nwait 1m\n"
+
+pub const unvented_leaks = "fault inlet_leak\nfault outlet_leak\nfault outlet_stuck_shut\n"
+  + "fault gas_low 25%\ndemand on\nwait 1m\n"
+
+// With `--purge 100`, each cut comes during an ignition.
+pub const two_power_cuts = "demand on\nwait 41s\npower off\nwait 5s\npower on\n"
+  + "wait 41s\npower off\nwait 5s\npower on\nwait 20s\n"
+
 const blocked_flue = "fault flue_blocked\ndemand on\nwait 1m\n"
 
 const blocked_flue_retry =

@@ -1,6 +1,7 @@
 // `run`: its log, options and scripts, and the attempts that it counts whatever stops it.
 import server/scenarios { CommandResult, check_concurrent, read_file, run_command, write_file }
 import /src/main { dead_igniter, expect_log, play, sound_until, with_tool }
+import ./histories { two_power_cuts }
 
 test "a sound boiler lights, heats and shuts down" with scenarios {
   with_tool(() => {
@@ -42,6 +43,13 @@ test "a mistake in the script or the options runs nothing" with scenarios {
   })
 }
 
+test "a degree is refused for a fault that has none" with scenarios {
+  with_tool(() => {
+    expect play("demand on\nwait 1m\nfault inlet_leak 50%\n")
+      == CommandResult { exit_code: 2, stderr: "boiler: line 3: that fault has no degrees\n" }
+  })
+}
+
 test "switching on the power restarts the controller only if it was off" with scenarios {
   with_tool(() => {
     steps = "demand on\nwait 1m\npower on\nwait 1s\npower off\nwait 5s\npower on\nwait 10s\n"
@@ -67,6 +75,40 @@ test "a power cut during each ignition ends in a lockout" with scenarios {
     outcome = play("demand on\n" + "wait 46s\npower off\nwait 1\npower on\n".repeat(5))
     expect outcome.exit_code == 1 and outcome.stdout.count("igniter on") == 3
     expect outcome.stdout.contains("powered up after 2 failed attempts")
+  })
+}
+
+test "a power cut during the last ignition is named as the lockout's cause" with scenarios {
+  with_tool(() => {
+    expect_log(
+      play(two_power_cuts, "--purge 100 --attempts 2"),
+      1,
+      sound_until("both valves hold: purging"),
+      """
+        0:00:39.5  igniter on
+        0:00:40.0  gas on
+        0:00:40.4  flame seen: igniter off
+        0:00:41.0  > power off
+        0:00:46.0  > power on
+        0:00:46.0  powered up after 1 failed attempt
+        0:00:56.0  standing by
+        0:00:56.1  checking that the sensors are at rest
+        0:00:59.1  fan on
+        0:01:00.9  fan up to speed
+        0:01:01.5  airflow proven: outlet valve open, to vent
+        0:01:04.5  testing the inlet valve
+        0:01:08.5  inlet valve open, to fill
+        0:01:11.5  testing the outlet valve
+        0:01:15.5  both valves hold: purging
+        0:01:25.5  igniter on
+        0:01:26.0  gas on
+        0:01:26.4  flame seen: igniter off
+        0:01:27.0  > power off
+        0:01:32.0  > power on
+        0:01:32.0  powered up LOCKED OUT: the power or the demand stopped during ignition
+        0:01:42.0  waiting for a reset
+        """,
+    )
   })
 }
 
