@@ -55,7 +55,7 @@ pub fn Flue.tick(edit self, demand: Bool, reset_button: Bool) -> Event? {
       and (old @rig).controller.phase != :post_purge {
     @rig.plant.outputs == Outputs { fan: true }
       and result is some(:failed(failure))
-      and (failure == :air_stuck or failure.is_dangerous)
+      and (failure == :air_stuck or failure.is_dangerous())
   }
 
   // A switch that works is never reported as stuck, during a start or at rest.

@@ -75,7 +75,7 @@ pub fn Memory.record_success(edit self, start: Start) { @add_start(start) }
 // Uses up an attempt, and locks out if it was the last or the failure is dangerous.
 pub fn Memory.record_failure(edit self, start: Start, failure: Failure, allowed: Attempts) {
   @latch = match @latch {
-    :open(failed) if failed + 1 < allowed and not failure.is_dangerous => :open(failed + 1)
+    :open(failed) if failed + 1 < allowed and not failure.is_dangerous() => :open(failed + 1)
     else => :locked(failure)
   }
 

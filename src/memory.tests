@@ -18,6 +18,13 @@ test "a leak or a false flame locks out at once" {
   expect memory.latch == :locked(failure)
 }
 
+test "of the other failures, only damage and a stuck flame circuit lock out at once" {
+  failure = each(Failure.all.filter(failure => not failure.may_be_leak()))
+  var memory = Memory.new()
+  memory.record_failure(Start {}, failure, 5)
+  expect memory.is_locked() == (failure is :memory_damaged | :circuit_stuck)
+}
+
 test "a good burn gives the attempts back, but only a reset ends a lockout" {
   var memory = Memory.new()
   memory.record_failure(Start {}, :no_air, 2)

@@ -5,34 +5,36 @@ import ./flame { Current }
 // A tick is a tenth of a second.
 pub type Ticks = u32
 
-// A dangerous failure locks the boiler out at once. Any other uses up one attempt.
-pub table Failure | is_dangerous: Bool | symptom: Str {
-  fan_wont_stop   | false              | "the fan read as running while it was off"
-  air_wont_open   | false              | "the air switch stayed closed while the fan was off"
-  no_fan          | false              | "the fan wasn't up to speed"
-  no_air          | false              | "the fan ran, but the air switch didn't close"
-  air_lost        | false              | "the air switch opened while the fan was running"
-  wont_vent       | true               | "pressure stayed between the valves with the outlet open"
-  inlet_leak      | true               | "pressure rose between the shut valves"
-  no_gas          | false              | "no pressure came with the inlet valve open"
-  outlet_leak     | true               | "pressure fell between the shut valves"
-  gas_lost        | false              | "the gas pressure fell while the burner was alight"
-  false_flame     | true               | "a flame was sensed with the gas off"
-  leakage         | false              | "current leaked both ways through the flame rod"
-  no_flame        | false              | "the burner didn't light"
-  faint_flame     | false              | "the flame current was too faint to trust"
-  flame_lost      | false              | "the flame went out"
-  cut_short       | false              | "the power or the demand stopped during ignition"
-  memory_damaged  | true               | "the controller's memory was damaged"
-  circuit_stuck   | true               | "the flame circuit was stuck on"
-  wasnt_empty     | true               | "gas was already between the valves when the inlet opened"
-  air_stuck       | false              | "the air switch was stuck closed"
+pub type Severity =
+  | attempt  // It uses up one attempt.
+  | lockout  // It locks the boiler out at once.
+  | leak     // It does that too, and the boiler is urgent, since gas may be passing a valve.
+
+pub table Failure | severity: Severity | symptom: Str {
+  fan_wont_stop   | :attempt           | "the fan read as running while it was off"
+  air_wont_open   | :attempt           | "the air switch stayed closed while the fan was off"
+  no_fan          | :attempt           | "the fan wasn't up to speed"
+  no_air          | :attempt           | "the fan ran, but the air switch didn't close"
+  air_lost        | :attempt           | "the air switch opened while the fan was running"
+  wont_vent       | :leak              | "pressure stayed between the valves with the outlet open"
+  inlet_leak      | :leak              | "pressure rose between the shut valves"
+  no_gas          | :attempt           | "no pressure came with the inlet valve open"
+  outlet_leak     | :leak              | "pressure fell between the shut valves"
+  gas_lost        | :attempt           | "the gas pressure fell while the burner was alight"
+  false_flame     | :leak              | "a flame was sensed with the gas off"
+  leakage         | :attempt           | "current leaked both ways through the flame rod"
+  no_flame        | :attempt           | "the burner didn't light"
+  faint_flame     | :attempt           | "the flame current was too faint to trust"
+  flame_lost      | :attempt           | "the flame went out"
+  cut_short       | :attempt           | "the power or the demand stopped during ignition"
+  memory_damaged  | :lockout           | "the controller's memory was damaged"
+  circuit_stuck   | :lockout           | "the flame circuit was stuck on"
+  wasnt_empty     | :leak              | "gas was already between the valves when the inlet opened"
+  air_stuck       | :attempt           | "the air switch was stuck closed"
 }
 
-// Gas may be passing a valve, so a lockout for this has an urgent note.
-pub fn Failure.may_be_leak(self) -> Bool {
-  @is_dangerous and self is not (:memory_damaged | :circuit_stuck)
-}
+pub fn Failure.is_dangerous(self) -> Bool { @severity != :attempt }
+pub fn Failure.may_be_leak(self) -> Bool { @severity == :leak }
 
 // A measurement is none if the start didn't get that far.
 pub data Start {
