@@ -143,7 +143,7 @@ fn Controller.advance(edit self, next: Phase, inputs: Inputs) -> Event {
     :trial => @start.light_ticks = @ticks
     :settle => {
       @start.flame = inputs.rod.one_way()
-      @memory.clear_leak()
+      @memory.record_proven_flame()
     }
     :burning => @memory.restore_attempts()
     else => {}

@@ -12,23 +12,30 @@ type FailedAttempts = Int where 0 <= it < max_attempts
 
 pub type Latch = open(failed: FailedAttempts) | locked(cause: Failure)
 
-// Why a boiler is urgent. Only an earlier version can have lost the cause.
+// What the possible leak was. Only an earlier version can have lost the cause.
 pub type Leak = found(cause: Failure) | cause_lost
+
+// A boiler is urgent from a lockout for a possible gas leak until it next proves a flame.
+pub type Urgency =
+  | not_urgent
+  | locked_out(cause: Failure)  // That lockout still stands.
+  | was_reset(Leak)             // It was reset, though another kind of lockout may have followed.
 
 pub type Memory {
   pub readonly latch: Latch,
   pub readonly starts: Ring,
-  reset_leak: Leak? = none,  // The latest that was reset, if the boiler hasn't heated since.
+  leak_before_reset: Leak? = none,  // Takes over from `latch` at a reset. Ask `urgency` for both.
   pub readonly visits: Visits = Visits.new(),
 }
 
 pub Memory is Bytes {
   is_saved = true
   version = 2
+  leak_before_reset as "reset_leak"
 
   fn upgrade(take old: MemoryV1) -> Memory {
-    reset_leak: Leak? = if old.was_leak_reset { newest_leak(old.starts) } else { none }
-    Memory { latch: old.latch, starts: old.starts, reset_leak, visits: old.visits }
+    leak_before_reset: Leak? = if old.was_leak_reset { newest_leak(old.starts) } else { none }
+    Memory { latch: old.latch, starts: old.starts, leak_before_reset, visits: old.visits }
   }
 }
 
@@ -60,15 +67,24 @@ pub fn Memory.damaged() -> Memory {
 
 pub fn Memory.is_locked(self) -> Bool { @latch is :locked(_) }
 
-// The latest lockout for a possible leak, until the boiler has heated.
-pub fn Memory.leak(self) -> Leak? {
-  if @latch is :locked(cause) and cause.may_be_leak() { :found(cause) } else { @reset_leak }
+pub fn Memory.urgency(self) -> Urgency {
+  if @latch is :locked(cause) and cause.may_be_leak() { return :locked_out(cause) }
+  if @leak_before_reset is some(leak) { :was_reset(leak) } else { :not_urgent }
 }
 
-pub fn Memory.is_urgent(self) -> Bool { @leak() is not none }
+pub fn Memory.is_urgent(self) -> Bool { @urgency() != :not_urgent }
 
-// A start that gets as far as a proven flame has passed both valves' tests.
-pub fn Memory.clear_leak(edit self) { @reset_leak = none }
+// The latest possible leak, while the boiler is urgent.
+pub fn Memory.leak(self) -> Leak? {
+  match @urgency() {
+    :not_urgent => none
+    :locked_out(cause) => :found(cause)
+    :was_reset(leak) => leak
+  }
+}
+
+// Only this ends an urgency, since a start that proves its flame has passed both valves' tests.
+pub fn Memory.record_proven_flame(edit self) { @leak_before_reset = none }
 
 pub fn Memory.record_success(edit self, start: Start) { @add_start(start) }
 
@@ -120,6 +136,6 @@ pub fn Memory.restore_attempts(edit self) {
 // The starts and the urgency are kept, since the repairs desk still needs them after a tenant has
 // tried a reset.
 pub fn Memory.reset(edit self) {
-  @reset_leak = @leak()
+  @leak_before_reset = @leak()
   @latch = :open(0)
 }

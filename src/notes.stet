@@ -2,10 +2,11 @@
 import ./advice
 import ./diagnosis { Clue, Finding, Measure, Part }
 import ./log { tenths }
-import ./memory { Memory }
+import ./memory { Latch, Memory }
 import ./starts { Start }
 import ./visits { Visit }
 
+const lockout_warning = "URGENT: gas may be passing a valve. Don't reset it before a visit.\n"
 const reset_warning = "URGENT: it was reset after a possible gas leak, and hasn't heated since.\n"
 
 pub fn write(memory: Memory) -> Text {
@@ -24,13 +25,20 @@ pub fn write(memory: Memory) -> Text {
 }
 
 fn status(memory: Memory) -> Text {
-  warning = if memory.is_urgent() { reset_warning + leak_line(memory) } else { "" }
-  match memory.latch {
-    :open(0) => if memory.is_urgent() { warning } else { "Ready to heat.\n" }
+  match memory.urgency() {
+    :not_urgent => trouble(memory.latch) else "Ready to heat.\n"
+    :locked_out(cause) => "LOCKED OUT: {cause.symptom}.\n{lockout_warning}"
+    :was_reset(_) => reset_warning + leak_line(memory) + (trouble(memory.latch) else "")
+  }
+}
+
+// Tells of any failed attempts, or of a lockout that isn't for a possible leak.
+fn trouble(latch: Latch) -> Text? {
+  match latch {
+    :open(0) => none
     :open(failed) =>
-      "{warning}Not locked out, but {failed.with_noun("attempt has", "attempts have")} failed.\n"
-    :locked(cause) if cause.may_be_leak() => "LOCKED OUT: {cause.symptom}.\nURGENT: gas may be passing a valve. Don't reset it before a visit.\n"
-    :locked(cause) => "{warning}LOCKED OUT: {cause.symptom}.\nThere's no heat until it's reset.\n"
+      "Not locked out, but {failed.with_noun("attempt has", "attempts have")} failed.\n"
+    :locked(cause) => "LOCKED OUT: {cause.symptom}.\nThere's no heat until it's reset.\n"
   }
 }
 

@@ -203,7 +203,7 @@ test "whatever follows a possible leak, the note names all of its parts until th
         }
         :heat => {
           memory.reset()
-          memory.clear_leak()
+          memory.record_proven_flame()
           memory.record_success(sound)
           leak = none
         }
