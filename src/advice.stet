@@ -33,23 +33,23 @@ pub fn worth_a_look(memory: Memory) -> List<Finding> {
   })
 }
 
-pub data PossibleLeak { cause: Failure, parts: List<Part> }
+// An urgent boiler's possible leak, once a later start's failure has taken its place in
+// `check_first`. Other starts and the visits have no say in its parts.
+pub data DisplacedLeak { cause: Failure, parts: List<Part> }
 
-// An urgent boiler's leak, once a later start's failure has taken its place in `check_first`. Other
-// starts and the visits have no say in its parts.
-pub fn possible_leak(memory: Memory) -> PossibleLeak? {
+pub fn displaced_leak(memory: Memory) -> DisplacedLeak? {
   :found(cause) = try memory.leak() else return none
   if memory.starts.get(0)?.failure == cause { return none }
-  PossibleLeak { cause, parts: diagnose([Start { failure: cause }]).map(finding => finding.part) }
+  DisplacedLeak { cause, parts: diagnose([Start { failure: cause }]).map(finding => finding.part) }
 }
 
-pub fn PossibleLeak.part_names(self) -> Text { @parts.map(part => part.name).join(", ") }
+pub fn DisplacedLeak.part_names(self) -> Text { @parts.map(part => part.name).join(", ") }
 
 // While a boiler is urgent, one list or the other has every part that can explain its leak.
 pub proof fn leak_is_always_named(memory: Memory) {
   claim if memory.leak() is some(:found(cause)) {
     every suspect in diagnosis.suspects(cause) {
-      if possible_leak(memory) is some(leak) {
+      if displaced_leak(memory) is some(leak) {
         leak.cause == cause and leak.parts.has(suspect.0)
       } else {
         check_first(memory).any(finding => finding.part == suspect.0)

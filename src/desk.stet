@@ -1,5 +1,5 @@
 // Lists the repairs desk's jobs, the most pressing first.
-import ./advice { PossibleLeak }
+import ./advice { DisplacedLeak }
 import ./memory { Memory }
 
 // It has no memory if its folder can't be read.
@@ -15,7 +15,7 @@ table State  | text: Str {
   ok         | "ok"
 }
 
-data Job { folder: Text, state: State, next_step: Text? = none, leak: PossibleLeak? = none }
+data Job { folder: Text, state: State, next_step: Text? = none, leak: DisplacedLeak? = none }
 
 pub fn write(flats: [Flat]) -> Text { jobs(flats).map(job => job.line()).join("") }
 
@@ -41,7 +41,7 @@ fn Flat.job(self) -> Job {
       folder: @folder,
       state,
       next_step: repair(memory),
-      leak: advice.possible_leak(memory),
+      leak: advice.displaced_leak(memory),
     }
   }
 

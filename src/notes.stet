@@ -43,7 +43,7 @@ fn trouble(latch: Latch) -> Text? {
 }
 
 fn leak_line(memory: Memory) -> Text {
-  leak = advice.possible_leak(memory) else return ""
+  leak = advice.displaced_leak(memory) else return ""
   "Possible leak: {leak.cause.symptom} ({leak.part_names()}).\n"
 }
 
