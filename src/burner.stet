@@ -83,7 +83,7 @@ pub fn Burner.tick(edit self, plant: Plant) -> Event? {
 
 spec fn counts_agree(controller: Controller, burn: Burn) -> Bool {
   if controller.phase != :trial { return burn.has_lit and burn.unlit <= controller.dark_ticks }
-  burn.has_lit == (controller.last_glow is not none)
-    and burn.has_lacked_pressure == controller.has_gas_dipped
-    and burn.unlit <= controller.ticks - (controller.last_glow else 0)
+  burn.has_lit == (controller.readings.last_glow is not none)
+    and burn.has_lacked_pressure == controller.readings.has_gas_dipped
+    and burn.unlit <= controller.ticks - (controller.readings.last_glow else 0)
 }

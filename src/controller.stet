@@ -2,7 +2,7 @@
 import ./board { Inputs, Outputs }
 import ./button { Button }
 import ./memory { Memory }
-import ./sequence { Phase, Settings, Situation }
+import ./sequence { Phase, PhaseReadings, Settings, Situation }
 import ./starts { Failure, Start, Ticks }
 
 pub type Event = entered(Phase) | failed(Failure) | reset
@@ -13,9 +13,7 @@ pub type Controller {
   pub readonly phase: Phase = :post_purge,
   pub readonly ticks: Ticks = 0,
   pub readonly dark_ticks: Ticks = 0,
-  pub readonly last_glow: Ticks? = none,
-  pub readonly has_gas_dipped: Bool = false,
-  pub readonly entry_pressure: Int = 0,
+  pub readonly readings: PhaseReadings = PhaseReadings {},
   pub readonly button: Button = :unproven,
   start: Start = Start {},  // The start that's under way. It joins the ring when it ends.
 }
@@ -76,9 +74,7 @@ pub fn Controller.tick(edit self, inputs: Inputs) -> Event? {
     dark_ticks: @dark_ticks,
     inputs,
     signal,
-    last_glow: @last_glow,
-    has_gas_dipped: @has_gas_dipped,
-    entry_pressure: @entry_pressure,
+    readings: @readings,
   }
 
   match situation.verdict(@settings) {
@@ -129,8 +125,8 @@ pub proof fn visits_are_ignored_at_power_up(a: Memory, b: Memory, settings: Sett
 // Takes the readings that don't wait for their phase to end well.
 fn Controller.measure(edit self, inputs: Inputs) {
   if @phase == :rest_check { @start.leakage = inputs.rod.reverse }
-  if @phase == :trial and inputs.photocell { @last_glow = @ticks }
-  if @phase == :trial and not inputs.gas_switch { @has_gas_dipped = true }
+  if @phase == :trial and inputs.photocell { @readings.last_glow = @ticks }
+  if @phase == :trial and not inputs.gas_switch { @readings.has_gas_dipped = true }
   if @phase == :fill and inputs.gas_switch and @start.gas_ticks is none {
     @start.gas_ticks = @ticks
   }
@@ -149,8 +145,7 @@ fn Controller.advance(edit self, next: Phase, inputs: Inputs) -> Event {
     else => {}
   }
 
-  @entry_pressure = inputs.gas_pressure
-  @enter(next)
+  @enter(next, PhaseReadings { entry_pressure: inputs.gas_pressure })
   :entered(next)
 }
 
@@ -176,12 +171,11 @@ fn Controller.reset(edit self) -> Event {
 
 fn Controller.shut_down(edit self) {
   @start = Start {}
-  @enter(:post_purge)
+  @enter(:post_purge, PhaseReadings {})
 }
 
-fn Controller.enter(edit self, phase: Phase) {
+fn Controller.enter(edit self, phase: Phase, readings: PhaseReadings) {
   @phase = phase
   @ticks = 0
-  @last_glow = none
-  @has_gas_dipped = false
+  @readings = readings
 }

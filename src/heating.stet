@@ -85,16 +85,18 @@ spec fn is_on_course(controller: Controller, plant: Plant) -> Bool {
     :fan_check => not plant.is_alight() and ticks < 18 and fan == 50 * ticks and air == 25 * ticks
     :air_check => not plant.is_alight() and ticks < 6 and fan >= 900 and air == 450 + 25 * ticks
     :vent => is_ready and ticks < 30 and gas <= most_while_venting(ticks)
-    :inlet_test => is_ready and ticks < 40 and gas <= 180 and gas == controller.entry_pressure
+    :inlet_test =>
+      is_ready and ticks < 40 and gas <= 180 and gas == controller.readings.entry_pressure
     :fill => is_ready and ticks < 30 and min(30 * ticks, 500) <= gas <= most_while_filling(ticks)
-    :outlet_test => is_ready and ticks < 40 and gas >= 500 and gas == controller.entry_pressure
+    :outlet_test =>
+      is_ready and ticks < 40 and gas >= 500 and gas == controller.readings.entry_pressure
     :purge => is_ready and ticks < controller.settings.purge and gas >= 500
     :spark => is_ready and ticks < 5 and gas >= 500
     :trial => is_ready
       and ticks < 4
       and gas >= 500
       and plant.spark_ticks == ticks
-      and controller.last_glow is none
+      and controller.readings.last_glow is none
     :settle => is_blowing and plant.is_alight() and gas >= 500 and ticks < 30
     :burning => is_blowing and plant.is_alight() and gas >= 500 and ticks < 600
     :steady => is_blowing and plant.is_alight() and gas >= 500 and ticks < 864_000

@@ -104,7 +104,7 @@ spec fn hold_agrees(controller: Controller, pressure: Int, hold: Hold) -> Bool {
   will_fall = hold.outlet_leaks_alone and hold.pressure >= 40
   hold.ticks == controller.ticks
     and hold.ticks < 40
-    and controller.entry_pressure == hold.pressure
+    and controller.readings.entry_pressure == hold.pressure
     and (pressure == hold.pressure or (hold.has_either_leaked and hold.ticks > 0))
     and (not will_fall or hold.ticks == 0 or pressure < hold.pressure)
 }

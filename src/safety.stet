@@ -144,7 +144,7 @@ pub type Watched { controller: Controller, witness: ProofOnly<Witness> }
   // The rest tie the controller's state to the witness's, to carry the proof from tick to tick.
   claim @witness.driven == @controller.outputs()
   claim if @witness.has_gas() { @controller.dark_ticks < 30 }
-  claim if @controller.last_glow is some(glow) { glow <= @controller.ticks }
+  claim if @controller.readings.last_glow is some(glow) { glow <= @controller.ticks }
   claim if not @witness.tries.is_spent and @witness.tries.ignitions > 0 {
     @witness.tries.ignitions < @witness.tries.most_allowed
   }

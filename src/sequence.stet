@@ -56,6 +56,13 @@ pub fn Phase.outputs(self) -> Outputs {
 
 pub type Verdict = stay | go(Phase) | abort(Failure)
 
+// What's kept of the readings so far in a phase. Each phase begins with a new one.
+pub data PhaseReadings {
+  entry_pressure: Int = 0,  // The gauge's reading on the tick that the start reached this phase.
+  last_glow: Ticks? = none,  // The last tick of the trial on which the photocell saw a flame.
+  has_gas_dipped: Bool = false,  // The gas switch has been open on a tick of the trial.
+}
+
 // All that a verdict depends on. Both counts include the tick that's being judged.
 pub data Situation {
   phase: Phase,
@@ -63,9 +70,7 @@ pub data Situation {
   dark_ticks: Ticks,  // How long the burner has had gas and no flame.
   inputs: Inputs,
   signal: Signal,
-  last_glow: Ticks? = none,  // The last tick of the trial on which the photocell saw a flame.
-  has_gas_dipped: Bool = false,  // The gas switch has been open on a tick of the trial.
-  entry_pressure: Int = 0,  // The gauge's reading on the tick that the start reached this phase.
+  readings: PhaseReadings = PhaseReadings {},
 }
 
 // The checks that run on every tick come first, and then the phase's own. The dangerous failures
@@ -106,7 +111,7 @@ fn Situation.has_false_flame(self) -> Bool {
 
 // A dirty or damp rod can miss a flame that lights, and so would miss its going out.
 fn Situation.has_lost_unseen_flame(self, settings: Settings) -> Bool {
-  @last_glow is some(glow) and @ticks - glow >= settings.flame_loss
+  @readings.last_glow is some(glow) and @ticks - glow >= settings.flame_loss
 }
 
 // The vented space has to stay empty, and the filled one has to stay full until the gas comes on.
@@ -117,10 +122,10 @@ fn Situation.valve_failure(self) -> Failure? {
   match @phase {
     :vent if @ticks >= valve_open_ticks and @inputs.gas_switch => :wont_vent
     :inlet_test if @inputs.gas_switch => :inlet_leak
-    :inlet_test if is_last_tick and @inputs.gas_pressure > @entry_pressure => :inlet_leak
+    :inlet_test if is_last_tick and @inputs.gas_pressure > @readings.entry_pressure => :inlet_leak
     :fill if @ticks < min_fill_ticks and @inputs.gas_switch => :wasnt_empty
     :outlet_test | :purge | :spark if not @inputs.gas_switch => :outlet_leak
-    :outlet_test if is_last_tick and @inputs.gas_pressure < @entry_pressure => :outlet_leak
+    :outlet_test if is_last_tick and @inputs.gas_pressure < @readings.entry_pressure => :outlet_leak
     else => none
   }
 }
@@ -166,6 +171,6 @@ fn Situation.flame_failure(self) -> Failure {
   if @signal == :faint { return :faint_flame }
   if @phase != :trial { return :flame_lost }
   if not @inputs.gas_switch { return :no_gas }
-  if @last_glow is not none { return :faint_flame }
-  if @has_gas_dipped { :no_gas } else { :no_flame }
+  if @readings.last_glow is not none { return :faint_flame }
+  if @readings.has_gas_dipped { :no_gas } else { :no_flame }
 }

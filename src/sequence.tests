@@ -120,15 +120,17 @@ test "an earlier dip in the pressure renames only a trial in which the burner di
     dark_ticks: 30,
     inputs: pressed,
     signal: :dark,
-    has_gas_dipped: true,
+    readings: PhaseReadings { has_gas_dipped: true },
   }
 
   expect dipped.verdict(Settings {}) == :abort(:no_gas)
   expect Situation { ..dipped, ticks: 29 }.verdict(Settings {}) == :stay
   expect Situation { ..dipped, signal: :flame }.verdict(Settings {}) == :go(:settle)
   expect Situation { ..dipped, signal: :faint }.verdict(Settings {}) == :abort(:faint_flame)
-  expect Situation { ..dipped, last_glow: 30 }.verdict(Settings {}) == :abort(:faint_flame)
   expect Situation { ..dipped, signal: :leakage }.verdict(Settings {}) == :abort(:leakage)
+
+  glowed = PhaseReadings { ..dipped.readings, last_glow: 30 }
+  expect Situation { ..dipped, readings: glowed }.verdict(Settings {}) == :abort(:faint_flame)
 }
 
 test "a flame that only the photocell saw was too faint, unless there's damp or no gas" {
@@ -138,7 +140,8 @@ test "a flame that only the photocell saw was too faint, unless there's damp or 
     (blowing, Signal.dark, Failure.no_gas),
   )
   (ticks, last_glow) = each((u32(12), u32(4)), (u32(30), u32(30)))
-  situation = Situation { phase: :trial, ticks, dark_ticks: ticks, inputs, signal, last_glow }
+  readings = PhaseReadings { last_glow }
+  situation = Situation { phase: :trial, ticks, dark_ticks: ticks, inputs, signal, readings }
   expect situation.verdict(Settings {}) == :abort(failure)
 }
 
