@@ -63,11 +63,6 @@ pub fn Controller.tick(edit self, inputs: Inputs) -> Event? {
   if not @memory.is_locked() { @button = :unproven }
   is_reset = @button.sample(inputs.reset_button)
 
-  // Until it's mended, the circuit that caused this lockout adds no failure, and the fan runs on.
-  if inputs.fails_self_check and @memory.latch == :locked(:circuit_stuck) {
-    return if is_reset { @reset() } else { none }
-  }
-
   situation = Situation {
     phase: @phase,
     ticks: @ticks,
@@ -77,15 +72,20 @@ pub fn Controller.tick(edit self, inputs: Inputs) -> Event? {
     readings: @readings,
   }
 
+  // A fault that lasts through its own lockout mustn't fill the ring. The phase waits until it's
+  // mended, so the fan runs on.
+  if @memory.latch is :locked(cause) and situation.still_shows(cause) {
+    return if is_reset { @reset() } else { none }
+  }
+
   match situation.verdict(@settings) {
-    // A false flame goes on through its own lockout, and mustn't fill the ring.
-    :abort(failure) if @memory.latch != :locked(failure) => @give_up(failure)
+    :abort(failure) => @give_up(failure)
     _ if is_reset => @reset()
     _ if not inputs.demand and @phase.stage != :idle => @stop()
     :go(:post_purge) => @stop()
     :go(:rest_check) if @memory.is_locked() => none
     :go(next) => @advance(next, inputs)
-    :stay | :abort(_) => none
+    :stay => none
   }
 }
 

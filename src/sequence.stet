@@ -104,6 +104,15 @@ pub fn Situation.verdict(self, settings: Settings) -> Verdict {
   }
 }
 
+// Whether the fault behind a lockout is still there. Only these two can be seen without a start.
+pub fn Situation.still_shows(self, cause: Failure) -> Bool {
+  match cause {
+    :circuit_stuck => @inputs.fails_self_check
+    :false_flame => @has_false_flame()
+    else => false
+  }
+}
+
 fn Situation.has_false_flame(self) -> Bool {
   may_linger = @phase == :post_purge and @ticks <= afterburn_ticks
   @signal == :flame and not @phase.outputs().feeds_burner() and not may_linger
