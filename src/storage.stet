@@ -64,16 +64,27 @@ pub fn read(path: Path) -> Memory {
   }
 }
 
+// What the file holds, unless something else has changed it.
+type ExpectedFile {
+  known: List<u8>?,  // As it was last read or saved. It's none if there was no file.
+
+  // The saves since then that failed, but may have replaced the file first.
+  saves_in_doubt: List<List<u8>> = [],
+}
+
+fn ExpectedFile.allows(self, file: List<u8>?) -> Bool {
+  claim result == (file == @known or @saves_in_doubt.any(save => file == save))
+
+  file == @known or (file is some(contents) and @saves_in_doubt.has(contents))
+}
+
 // The sole right to run a boiler. Two commands at once could each spend the same attempts.
 pub type Storage {
   path: Path,
   folder: io.Folder,
   _lock: io.Lock,
   pub readonly memory: Memory,
-
-  // What the file holds unless something else has changed it. There's more than one after a save
-  // that failed, but may have replaced the file.
-  expected: List<List<u8>?>,
+  expected: ExpectedFile,
 }
 
 pub fn Storage.open(path: Path) -> Storage {
@@ -82,7 +93,7 @@ pub fn Storage.open(path: Path) -> Storage {
   claim if succeeds {
     last read_file(_) returned file
       and result.memory == memory_in(file)
-      and result.expected == [file]
+      and result.expected == ExpectedFile { known: file }
   }
 
   folder = io.Folder.open_to_edit("{path}/")
@@ -92,7 +103,13 @@ pub fn Storage.open(path: Path) -> Storage {
   folder.sync()
   file = read_file(folder)
   if not is_still_at(folder, path) { fail NotStored { reason: "{folder.error("", :changed)}" } }
-  Storage { path, folder, _lock: lock, memory: memory_in(file), expected: [file] }
+  Storage {
+    path,
+    folder,
+    _lock: lock,
+    memory: memory_in(file),
+    expected: ExpectedFile { known: file },
+  }
 }
 
 // Saves as `io.save` does, unless something that ignores the lock has replaced the folder or
@@ -102,7 +119,7 @@ fn Storage.save(edit self, contents: [u8]) {
   claim before PendingFile.commit_unsynced(_) {
     last is_still_at(_, _) returned true
       and last read_file(_) returned found
-      and (old @expected).has(found)
+      and (old @expected).allows(found)
   }
 
   // The contents are durable before the rename, and the rename is before this succeeds.
@@ -112,7 +129,9 @@ fn Storage.save(edit self, contents: [u8]) {
 
   claim before PendingFile.commit_unsynced(_) { OpenFile.sync returned _ }
   claim before io.Folder.sync(_, _) { PendingFile.commit_unsynced returned _ }
-  claim if succeeds { io.Folder.sync returned _ and @expected == [contents] }
+  claim if succeeds {
+    io.Folder.sync returned _ and @expected == ExpectedFile { known: contents }
+  }
 
   options = file_changes.SaveOptions { mode: 0o666 }
   file_changes.with_uncommitted_file_in(@folder, file_name, options, pending => {
@@ -124,13 +143,13 @@ fn Storage.save(edit self, contents: [u8]) {
     }
 
     if not is_still_at(@folder, @path) { fail @folder.error("", :changed) }
-    if not @expected.has(read_file(@folder)) { fail @folder.error(file_name, :changed) }
-    @expected.push(copy contents)
+    if not @expected.allows(read_file(@folder)) { fail @folder.error(file_name, :changed) }
+    @expected.saves_in_doubt.push(copy contents)
     pending.commit_unsynced()
   })
 
   @folder.sync()
-  @expected = [copy contents]
+  @expected = ExpectedFile { known: copy contents }
 }
 
 pub Storage is Eeprom {
@@ -146,7 +165,7 @@ pub Storage is Eeprom {
     claim if result == :done and memory != old @memory { Storage.save returned _ }
     claim before Storage.save(_, contents) { decode(contents) == memory }
 
-    if memory == @memory and @expected.size == 1 { return :done }
+    if memory == @memory and @expected.saves_in_doubt.is_empty() { return :done }
     @save(encode(memory)) catch e { return :failed("{e}") }
     @memory = memory
     :done
