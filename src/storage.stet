@@ -8,6 +8,7 @@ import ./driver { Eeprom, NotStored }
 import ./memory { Memory }
 
 const file_name = "memory"
+const folder_itself = ""  // To an io.Folder, the empty name is the folder, and not a file in it.
 const checksum_size = 4
 
 fn encode(memory: Memory) -> List<u8> {
@@ -48,16 +49,21 @@ fn memory_in(file: List<u8>?) -> Memory {
   if file is some(contents) { decode(contents) } else { Memory.new() }
 }
 
+// The slash makes a message name a folder as one, as in `"flat/"`. It isn't needed to open it, and
+// it's why a path that ends in `/.` is refused.
+fn with_slash(path: Path) -> Path { "{path}/" }
+
 // An open folder and its lock stay with the same files, even if another folder takes their name.
 fn is_still_at(folder: io.Folder, path: Path) -> Bool {
   io.stat(path) is some(named) and folder.stat() is some(opened) and named.is_same_file(opened)
 }
 
-// Reads the memory, once no other command is running this boiler.
+// Reads the memory, once no other command is running this boiler. If the folder is replaced
+// meanwhile, it reads the new one, since reading does no harm and that one may be locked out.
 pub fn read(path: Path) -> Memory {
   loop {
     // `io.lock` would need the right to write there, which `desk` doesn't have.
-    folder = io.Folder.open_to_read("{path}/")
+    folder = io.Folder.open_to_read(with_slash(path))
     _lock = folder.lock(shared: true)
     file = read_file(folder)
     if is_still_at(folder, path) { return memory_in(file) }
@@ -87,6 +93,8 @@ pub type Storage {
   expected: ExpectedFile,
 }
 
+// Unlike `read`, it fails if the folder is replaced while it waits. A reset or a run that was meant
+// for one boiler mustn't be given to another.
 pub fn Storage.open(path: Path) -> Storage {
   // The memory is read under the lock, so no other command can change it meanwhile.
   claim before read_file(_) { io.Folder.lock returned _ }
@@ -96,13 +104,16 @@ pub fn Storage.open(path: Path) -> Storage {
       and result.expected == ExpectedFile { known: file }
   }
 
-  folder = io.Folder.open_to_edit("{path}/")
+  folder = io.Folder.open_to_edit(with_slash(path))
   lock = folder.lock()
 
   // An earlier command may have been stopped between renaming the file and syncing the folder.
   folder.sync()
   file = read_file(folder)
-  if not is_still_at(folder, path) { fail NotStored { reason: "{folder.error("", :changed)}" } }
+  if not is_still_at(folder, path) {
+    fail NotStored { reason: "{folder.error(folder_itself, :changed)}" }
+  }
+
   Storage {
     path,
     folder,
@@ -142,7 +153,7 @@ fn Storage.save(edit self, contents: [u8]) {
       fail @folder.error(file_name, reason)
     }
 
-    if not is_still_at(@folder, @path) { fail @folder.error("", :changed) }
+    if not is_still_at(@folder, @path) { fail @folder.error(folder_itself, :changed) }
     if not @expected.allows(read_file(@folder)) { fail @folder.error(file_name, :changed) }
     @expected.saves_in_doubt.push(copy contents)
     pending.commit_unsynced()
