@@ -201,15 +201,15 @@ The proofs above watch a controller from outside. These tie them to the command.
 - A save replaces the file only after it has read it again, and found it as the command expects, and has checked the folder (src/storage.stet). That the check tells one folder from another, and that nothing slow comes between it and the rename, are only tested.
 
 ### Of visits and the desk
-- Recording a visit stores the same attempts, lockout, starts and urgency as were there, and succeeds just when it's stored (src/driver.stet). Whatever the records hold, the controller drives and reports the same, and keeps the rest of its memory the same, through any tick or power cut (src/controller.stet).
+- Recording a visit stores the same attempts, lockout, starts and urgency as were there, and succeeds just when it's stored (src/repairs.stet). Whatever the records hold, the controller drives and reports the same, and keeps the rest of its memory the same, through any tick or power cut (src/controller.stet).
 - Whatever is recorded, the list for `Check first` has every part that the diagnosis's table gives for the latest start's failure, and no untried part comes after a tried one (src/advice.stet). Which parts count as tried, and printing the list, are only tested.
 - Once a start is recorded, no part that one of its poor readings points to is on record as sound (src/memory.stet). Which readings are poor, and that other records stay, are only tested.
 - While a boiler is urgent, every part that the diagnosis's table gives for the remembered cause is in the list for `Possible leak`, or else in `Check first` (src/advice.stet). Their order, printing them, and finding the cause in an earlier version's memory are only tested.
 - The desk's list has one job for each flat that it's given, under that flat's name. A job is urgent just when its boiler is urgent and its folder can be read, and none is below one that isn't (src/desk.stet). Reading the folders and printing the jobs are only tested.
 
 ### Of clearing
-- Clearing never changes the attempts, the lockout or the urgency, even if it fails. It refuses a boiler just when that's locked out or urgent, and then stores nothing (src/driver.stet).
-- Any other boiler is cleared, unless its memory can't be stored (src/driver.stet). It then has no starts, no visits, no parts to check first and none worth a look (src/advice.stet). Printing the note and the desk's line is only tested.
+- Clearing never changes the attempts, the lockout or the urgency, even if it fails. It refuses a boiler just when that's locked out or urgent, and then stores nothing (src/repairs.stet).
+- Any other boiler is cleared, unless its memory can't be stored (src/repairs.stet). It then has no starts, no visits, no parts to check first and none worth a look (src/advice.stet). Printing the note and the desk's line is only tested.
 
 It's also proved that:
 - Every failure that the controller reports uses up an attempt or locks out, and a tick doesn't allocate (src/controller.stet).

@@ -1,4 +1,4 @@
-import ./driver { Eeprom }
+import ./eeprom { Eeprom }
 import ./memory { Memory }
 
 type Forgetful {}

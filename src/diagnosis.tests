@@ -1,5 +1,5 @@
 import ./bench
-import ./driver { Eeprom }
+import ./eeprom { Eeprom }
 import ./memory { Memory }
 import ./script
 import ./sequence { Settings }

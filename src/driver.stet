@@ -1,19 +1,9 @@
 // Connects the controller to the board and to the memory that outlasts a power cut.
 import ./board { Board, Outputs }
 import ./controller { Controller, Event }
-import ./diagnosis { Part }
+import ./eeprom { Eeprom, store_or_fail }
 import ./memory { Memory }
 import ./sequence { Settings }
-import ./visits { Outcome }
-
-pub port Eeprom {
-  load() readonly -> Memory
-
-  // After `done`, `load` returns this memory, even after a power cut.
-  store(memory: Memory) keeps within forever -> done | failed(Text)
-}
-
-pub data NotStored { reason: Text }
 
 pub fn power_up(settings: Settings) -> Controller {
   claim last Eeprom.load() returned loaded and result == Controller.power_up(settings, loaded)
@@ -82,84 +72,21 @@ pub fn tick(edit controller: Controller) -> Event? {
 
   event = controller.tick(Board.next_tick())
   if event == :entered(:spark) {
-    store(edit controller)
+    store_or_switch_off(edit controller)
     Board.drive(controller.outputs())
   } else {
     Board.drive(controller.outputs())
-    if event is not none { store(edit controller) }
+    if event is not none { store_or_switch_off(edit controller) }
   }
 
   event
 }
 
-fn store(edit controller: Controller) {
-  reason = failure_reason(Eeprom.store(controller.saved())) else return
-
-  // Starting over means that no later tick can go on with an attempt that isn't on record.
-  Board.drive(Outputs {})
-  controller = Controller.power_up(controller.settings, controller.saved())
-  fail NotStored { reason }
-}
-
-// Changes a part's record while no controller is running. With no outcome, it forgets the record.
-pub fn record_visit(part: Part, outcome: Outcome?) {
-  // It stores nothing but the memory that was there, with its records changed.
-  claim before Eeprom.store(stored) {
-    last Eeprom.load() returned loaded and stored.without_visits() == loaded.without_visits()
-  }
-
-  claim succeeds == (last Eeprom.store(_) returned :done)
-
-  var memory = Eeprom.load()
-  memory.record_visit(part, outcome)
-  store_or_fail(memory)
-}
-
-// Forgets the starts and the visits while no controller is running. It returns false, and changes
-// nothing, if the boiler is locked out or urgent.
-pub fn clear_history() -> Bool {
-  // Even if it fails, it ends no lockout, gives no attempt back and hides no possible leak.
-  claim before Eeprom.store(stored) {
-    last Eeprom.load() returned loaded
-      and stored.latch == loaded.latch
-      and stored.is_urgent() == loaded.is_urgent()
-  }
-
-  // It refuses just the boilers that are locked out or urgent, and stores nothing for those.
-  claim last Eeprom.load() returned loaded
-    and if loaded.is_locked() or loaded.is_urgent() {
-      succeeds and not result and Eeprom.store never called
-    } else {
-      fails or result
-    }
-
-  // It fails only if a store does, and otherwise leaves nothing of any start or visit.
-  claim fails == (Eeprom.store called and not (Eeprom.store.calls[0].result is :done))
-  claim if succeeds and result {
-    last Eeprom.store(stored) returned :done and stored.has_no_history()
-  }
-
-  uncleared = Eeprom.load()
-  if uncleared.is_locked() or uncleared.is_urgent() { return false }
-  var memory = copy uncleared
-  memory.clear_history()
-  store_or_fail(memory) catch error {
-    // A store can fail after it has replaced the memory, so the history is put back if it can be.
-    _ = Eeprom.store(uncleared)
+fn store_or_switch_off(edit controller: Controller) {
+  store_or_fail(controller.saved()) catch error {
+    // Starting over means that no later tick can go on with an attempt that isn't on record.
+    Board.drive(Outputs {})
+    controller = Controller.power_up(controller.settings, controller.saved())
     fail error
-  }
-
-  true
-}
-
-fn store_or_fail(memory: Memory) {
-  if failure_reason(Eeprom.store(memory)) is some(reason) { fail NotStored { reason } }
-}
-
-fn failure_reason(answer: Eeprom.store) -> Text? {
-  match answer {
-    :done => none
-    :failed(reason) => reason
-    :timed_out | :canceled | :malformed => "it didn't answer"
   }
 }

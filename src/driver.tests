@@ -1,4 +1,5 @@
 import ./advice
+import ./eeprom { NotStored }
 import ./plant { Fault, Percent, Plant }
 import ./sequence { FlameLossTicks }
 import ./starts { Failure }

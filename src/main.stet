@@ -8,11 +8,13 @@ import ./button { min_press_ticks }
 import ./controller { Controller }
 import ./desk { Flat }
 import ./diagnosis { Part }
-import ./driver { Eeprom, NotStored }
+import ./driver
+import ./eeprom { Eeprom, NotStored }
 import ./log
 import ./memory { Memory }
 import ./notes
 import ./plant { Fault }
+import ./repairs
 import ./script { BadLine, Step }
 import ./sequence { Settings }
 import ./storage { Storage }
@@ -24,7 +26,7 @@ import ./visits { Outcome }
 claim never uses Controller.tick except [driver.tick]
 claim never uses Controller.power_up except [driver.power_up, driver.tick]
 claim never uses Board except [driver.power_up, driver.tick]
-claim never uses Eeprom.store except [driver.tick, driver.record_visit, driver.clear_history]
+claim never uses Eeprom.store except [driver.tick, repairs.record_visit, repairs.clear_history]
 claim never uses driver.tick except [bench.run_tick]
 
 claim never uses files except [
@@ -96,7 +98,7 @@ fn record(folder: Path, part_name: Str, word: ResultWord) -> u8 {
 
   var eeprom = Storage.open(folder)
   with Eeprom = edit eeprom {
-    driver.record_visit(part, outcome) catch error { return report_not_stored(error) }
+    repairs.record_visit(part, outcome) catch error { return report_not_stored(error) }
   }
 
   Console.print(if outcome is none { "Forgotten." } else { "Recorded." })
@@ -106,7 +108,7 @@ fn record(folder: Path, part_name: Str, word: ResultWord) -> u8 {
 fn clear(folder: Path) -> u8 {
   var eeprom = Storage.open(folder)
   is_cleared = with Eeprom = edit eeprom {
-    driver.clear_history() catch error { return report_not_stored(error) }
+    repairs.clear_history() catch error { return report_not_stored(error) }
   }
 
   if not is_cleared {

@@ -4,7 +4,7 @@ import crc
 import file_changes { PendingFile }
 import io
 import system { OpenFile }
-import ./driver { Eeprom, NotStored }
+import ./eeprom { Eeprom, NotStored }
 import ./memory { Memory }
 
 const file_name = "memory"
