@@ -107,18 +107,17 @@ fn record(folder: Path, part_name: Str, word: ResultWord) -> u8 {
 
 fn clear(folder: Path) -> u8 {
   var eeprom = Storage.open(folder)
-  is_cleared = with Eeprom = edit eeprom {
+  clearing = with Eeprom = edit eeprom {
     repairs.clear_history() catch error { return report_not_stored(error) }
   }
 
-  if not is_cleared {
-    state = if eeprom.memory.is_locked() { "locked out" } else { "urgent" }
-    Console.print("It's {state}, so nothing was cleared.")
-    return 1
-  }
+  Console.print(match clearing {
+    :cleared => "Cleared."
+    :locked_out => "It's locked out, so nothing was cleared."
+    :urgent => "It's urgent, so nothing was cleared."
+  })
 
-  Console.print("Cleared.")
-  0
+  if clearing == :cleared { 0 } else { 1 }
 }
 
 fn list_jobs(folders: [cli.Setting]) -> u8 {

@@ -17,9 +17,11 @@ pub fn record_visit(part: Part, outcome: Outcome?) {
   store_or_fail(memory)
 }
 
-// Forgets the starts and the visits. It returns false, and changes nothing, if the boiler is locked
-// out or urgent.
-pub fn clear_history() -> Bool {
+// A boiler was cleared, or else this is why it was left as it was.
+pub type Clearing = cleared | locked_out | urgent
+
+// Forgets the starts and the visits.
+pub fn clear_history() -> Clearing {
   // Even if it fails, it ends no lockout, gives no attempt back and hides no possible leak.
   claim before Eeprom.store(stored) {
     last Eeprom.load() returned loaded
@@ -30,19 +32,22 @@ pub fn clear_history() -> Bool {
   // It refuses just the boilers that are locked out or urgent, and stores nothing for those.
   claim last Eeprom.load() returned loaded
     and if loaded.is_locked() or loaded.is_urgent() {
-      succeeds and not result and Eeprom.store never called
+      succeeds
+        and result == (if loaded.is_locked() { :locked_out } else { :urgent })
+        and Eeprom.store never called
     } else {
-      fails or result
+      fails or result == :cleared
     }
 
   // It fails only if a store does, and otherwise leaves nothing of any start or visit.
   claim fails == (Eeprom.store called and not (Eeprom.store.calls[0].result is :done))
-  claim if succeeds and result {
+  claim if succeeds and result == :cleared {
     last Eeprom.store(stored) returned :done and stored.has_no_history()
   }
 
   uncleared = Eeprom.load()
-  if uncleared.is_locked() or uncleared.is_urgent() { return false }
+  if uncleared.is_locked() { return :locked_out }
+  if uncleared.is_urgent() { return :urgent }
   var memory = copy uncleared
   memory.clear_history()
   store_or_fail(memory) catch error {
@@ -51,5 +56,5 @@ pub fn clear_history() -> Bool {
     fail error
   }
 
-  true
+  :cleared
 }
