@@ -1,17 +1,9 @@
-import ./eeprom { Eeprom }
-import ./memory { Memory }
-
-type Forgetful {}
-
-Forgetful is Eeprom {
-  fn load(self) -> Memory { Memory.new() }
-  fn store(self, _memory: Memory) -> Eeprom.store { :done }
-}
+import ./eeprom { Eeprom, FakeEeprom }
 
 test "a power cut shuts the valves, and the boiler runs down while the power is off" {
   var bench = Bench { settings: Settings {} }
   bench.plant.demand = true
-  with Eeprom = Forgetful {} {
+  with Eeprom = FakeEeprom {} {
     bench.power_on((_, _) => {})
     bench.wait(600, (_, _) => {})
     expect bench.plant.is_alight() and bench.plant.inputs().fan_at_speed

@@ -6,7 +6,8 @@ fn after_failure(failure: Failure, allowed: Int) -> Memory {
   memory
 }
 
-fn line(memory: Memory) -> Text { write([Flat { folder: "flat", memory }]) }
+// The desk's list for just this boiler.
+pub fn line_for(memory: Memory) -> Text { write([Flat { folder: "flat", memory }]) }
 
 test "jobs come in the order of their states, and ties as given" {
   var worn = Memory.new(), was_reset = after_failure(:outlet_leak, 3)
@@ -39,25 +40,25 @@ test "jobs come in the order of their states, and ties as given" {
 test "a job moves on with each visit" {
   var memory = after_failure(:no_air, 5)
   memory.record_visit(:fan, :mended)
-  expect line(memory) == "flat: failing, check air_switch\n"
+  expect line_for(memory) == "flat: failing, check air_switch\n"
 
   // The mended part needn't be the first.
   memory.record_visit(:flue, :mended)
-  expect line(memory) == "flat: failing, try a start\n"
+  expect line_for(memory) == "flat: failing, try a start\n"
 
   memory.record_failure(Start {}, :no_air, 5)
   memory.record_visit(:air_switch, :sound)
-  expect line(memory) == "flat: failing, recheck air_switch\n"
+  expect line_for(memory) == "flat: failing, recheck air_switch\n"
 
   memory.record_visit(:flue, none)
   memory.reset()
-  expect line(memory) == "flat: failing, check flue\n"
+  expect line_for(memory) == "flat: failing, check flue\n"
 
   memory.record_success(Start {})
-  expect line(memory) == "flat: watch, check flue\n"
+  expect line_for(memory) == "flat: watch, check flue\n"
 
   memory.record_visit(:flue, :mended)
-  expect line(memory) == "flat: ok\n"
+  expect line_for(memory) == "flat: ok\n"
 }
 
 test "a part to watch is checked, even if it was found sound" {
@@ -70,5 +71,5 @@ test "a part to watch is checked, even if it was found sound" {
     memory.record_success(Start {})
   }
 
-  expect line(memory) == "flat: watch, check igniter\n"
+  expect line_for(memory) == "flat: watch, check igniter\n"
 }

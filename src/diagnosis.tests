@@ -1,19 +1,7 @@
 import ./bench
-import ./eeprom { Eeprom }
-import ./memory { Memory }
+import ./eeprom { Eeprom, FakeEeprom }
 import ./script
 import ./sequence { Settings }
-
-type FakeEeprom { memory: Memory = Memory.new() }
-
-FakeEeprom is Eeprom {
-  fn load(self) -> Memory { @memory }
-
-  fn store(edit self, memory: Memory) -> Eeprom.store {
-    @memory = memory
-    :done
-  }
-}
 
 // Plays a script on a new boiler, and returns the starts that it stored.
 fn starts_after(steps: Str, settings: Settings = Settings {}) -> List<Start> {

@@ -1,20 +1,8 @@
 import ./advice
-import ./eeprom { NotStored }
+import ./eeprom { FakeEeprom, NotStored }
 import ./plant { Fault, Percent, Plant }
 import ./sequence { FlameLossTicks }
 import ./starts { Failure }
-
-shared type FakeEeprom { memory: Memory = Memory.new(), is_broken: Bool = false }
-
-FakeEeprom is Eeprom {
-  fn load(self) -> Memory { @memory }
-
-  fn store(edit self, memory: Memory) -> Eeprom.store {
-    if @is_broken { return :failed("worn out") }
-    @memory = memory
-    :done
-  }
-}
 
 with Eeprom = FakeEeprom {}
 

@@ -1,4 +1,4 @@
-import ./desk { Flat }
+import ./desk { line_for }
 import ./starts { Failure }
 import ./visits { Outcome }
 
@@ -165,7 +165,7 @@ table leak_parts(failure: Failure) -> Str? {
 // `leak` is the latest urgent failure since the boiler last heated, and `latest` the latest of all.
 fn check_leak_is_named(memory: Memory, leak: Failure?, latest: Failure?) {
   note = write(memory)
-  job = desk.write([Flat { folder: "flat", memory }])
+  job = line_for(memory)
   is_hidden = leak is not none and latest != leak
   expect note.contains("Possible leak") == is_hidden and job.contains("possible leak") == is_hidden
 

@@ -1,7 +1,7 @@
 import codec
 import file_details
 import system { FakeDisk }
-import ./desk { Flat }
+import ./desk { line_for }
 import ./starts { Start }
 
 fn locked_memory() -> Memory {
@@ -121,8 +121,6 @@ test "a memory from before visits were recorded opens with none" {
   expect memory.visits.newest_first().is_empty()
 }
 
-fn job(memory: Memory) -> Text { desk.write([Flat { folder: "flat", memory }]) }
-
 test "an earlier version's urgent memory takes its cause from its newest urgent start" {
   // The inlet leaked, and then the outlet. After a reset, the fan failed a start and was mended.
   hex = "84ee00c26d38a67cb481d8f46c846c4a088108b437bcc08552c0f82f0000e0e0"
@@ -132,21 +130,21 @@ test "an earlier version's urgent memory takes its cause from its newest urgent 
     + "e0e000e0e0e0e0e0e0e0e0efe4d8ce"
   var memory = decode(codec.from_hex(hex) else panic("it's hex"))
   ending = " (possible leak: outlet_valve, gas_switch)\n"
-  expect memory.latch == :open(1) and job(memory) == "flat: URGENT, try a start{ending}"
+  expect memory.latch == :open(1) and line_for(memory) == "flat: URGENT, try a start{ending}"
 
   for _ in 0..8 { memory.record_failure(Start {}, :no_air, 5) }
-  expect job(decode(encode(memory))) == "flat: URGENT, check air_switch{ending}"
+  expect line_for(decode(encode(memory))) == "flat: URGENT, check air_switch{ending}"
 }
 
 test "a memory that an earlier version cleared while it was urgent stays so, with no cause" {
   hex = "84ee00c26d38a67cb481d8f46ce0e0e0e0e0e0e0e0e0e0e0e0c197170101825e"
     + "d1d8f40068e0e0e0e0e0e0e0e09c9dfb84"
   var memory = decode(codec.from_hex(hex) else panic("it's hex"))
-  expect job(memory) == "flat: URGENT\n"
+  expect line_for(memory) == "flat: URGENT\n"
 
   memory.record_failure(Start {}, :no_air, 1)
   memory.reset()
-  expect job(decode(encode(memory))) == "flat: URGENT, check air_switch\n"
+  expect line_for(decode(encode(memory))) == "flat: URGENT, check air_switch\n"
 }
 
 test "an earlier version's memory that has heated since its leak isn't urgent" {
