@@ -1,5 +1,5 @@
 import ./diagnosis { Part }
-import ./starts { Failure }
+import ./memory { Change, Repeats, apply }
 import ./visits { Outcome }
 
 fn parts(findings: [Finding]) -> List<Part> { findings.map(finding => finding.part) }
@@ -60,7 +60,6 @@ test "a failure that comes back after a record is worth a look, with the older c
 }
 
 // The model keeps the whole history, and works everything out from that.
-type Step = heat(Start) | failed(Start, Failure) | record(Part, Outcome?) | reset
 
 fn model_reads_poorly(start: Start, part: Part) -> Bool {
   match part {
@@ -75,10 +74,10 @@ fn model_reads_poorly(start: Start, part: Part) -> Bool {
 }
 
 // The part's record, if it has one, and every start since then, newest first.
-fn model_record(history: [Step], part: Part) -> (Outcome, List<Start>)? {
+fn model_record(history: [Change], part: Part) -> (Outcome, List<Start>)? {
   var since = List<Start>()
-  for step in history.reversed() {
-    match step {
+  for change in history.reversed() {
+    match change {
       :heat(start) => since.push(Start { ..start, failure: none })
       :failed(start, failure) => since.push(Start { ..start, failure })
       :record(recorded, outcome) if recorded == part => {
@@ -93,7 +92,7 @@ fn model_record(history: [Step], part: Part) -> (Outcome, List<Start>)? {
   none
 }
 
-fn model_state(history: [Step], part: Part) -> Text? {
+fn model_state(history: [Change], part: Part) -> Text? {
   (outcome, since) = try model_record(history, part)
   if outcome == :sound { return "sound" }
   if since.is_empty() { return "mended, no start since" }
@@ -101,11 +100,11 @@ fn model_state(history: [Step], part: Part) -> Text? {
   "mended, and has heated"
 }
 
-fn model_is_tried(history: [Step], part: Part) -> Bool {
+fn model_is_tried(history: [Change], part: Part) -> Bool {
   model_state(history, part) is some("sound" | "mended, but still failing")
 }
 
-fn model_is_worth_a_look(history: [Step], finding: Finding) -> Bool {
+fn model_is_worth_a_look(history: [Change], finding: Finding) -> Bool {
   (_, since) = model_record(history, finding.part) else return true
   finding.clues.any(clue => since.any(start => match clue {
     :failure(failure) => start.failure == failure
@@ -114,8 +113,8 @@ fn model_is_worth_a_look(history: [Step], finding: Finding) -> Bool {
 }
 
 // The last eight starts, newest first, without their marks for a lockout.
-fn model_starts(history: [Step]) -> List<Start> {
-  all_starts = history.reversed().filter_map(step => match step {
+fn model_starts(history: [Change]) -> List<Start> {
+  all_starts = history.reversed().filter_map(change => match change {
     :heat(start) => Start { ..start, failure: none, locked_out: false }
     :failed(start, failure) => Start { ..start, failure, locked_out: false }
     else => none
@@ -124,9 +123,9 @@ fn model_starts(history: [Step]) -> List<Start> {
   copy all_starts.first_items(8)
 }
 
-fn check_with_model(memory: Memory, history: [Step]) {
+fn check_with_model(memory: Memory, history: [Change]) {
   recorded = Part.all.filter(part => model_state(history, part) is not none).sorted_by(part => {
-    history.reversed().find_where(step => step is :record(other, _) and other == part)
+    history.reversed().find_where(change => change is :record(other, _) and other == part)
       else panic("it has a record")
   })
 
@@ -148,46 +147,38 @@ fn check_with_model(memory: Memory, history: [Step]) {
   })
 }
 
-type Repeats = Int where 1 <= it <= 4  // So that records get old enough to end.
-
-// The model knows of nothing before these steps.
-fn follow_with_model(edit memory: Memory, steps: [(Step, Repeats)]) {
-  var history = List<Step>()
-  for (step, repeats) in steps {
+// The model knows of nothing before these changes.
+fn follow_with_model(edit memory: Memory, changes: [(Change, Repeats)]) {
+  var history = List<Change>()
+  for (change, repeats) in changes {
     for _ in 0..repeats {
-      match step {
-        :heat(start) => memory.record_success(Start { ..start, failure: none })
-        :failed(start, failure) => memory.record_failure(start, failure, 3)
-        :record(part, outcome) => memory.record_visit(part, outcome)
-        :reset => memory.reset()
-      }
-
-      history.push(step)
+      apply(edit memory, change)
+      history.push(change)
     }
 
     check_with_model(memory, history)
   }
 }
 
-test "the records and both lists agree with a model" (steps: List<(Step, Repeats)>) {
+test "the records and both lists agree with a model" (changes: List<(Change, Repeats)>) {
   var memory = Memory.new()
-  follow_with_model(edit memory, steps)
+  follow_with_model(edit memory, changes)
 }
 
 test "any start ends the records that the model says, and no others" (start: Start) {
   outcome = each(Outcome.all)
-  var steps: List<(Step, Repeats)> = Part.all.map(part => (Step.record(part, outcome), 1))
-  steps.push((each(Step.heat(start), Step.failed(start, :no_fan)), 1))
+  var changes: List<(Change, Repeats)> = Part.all.map(part => (Change.record(part, outcome), 1))
+  changes.push((each(Change.heat(start), Change.failed(start, :no_fan)), 1))
   var memory = Memory.new()
-  follow_with_model(edit memory, steps)
+  follow_with_model(edit memory, changes)
 }
 
 test "once a boiler is cleared, only later starts and visits count" (
   earlier: Memory,
-  steps: List<(Step, Repeats)>,
+  changes: List<(Change, Repeats)>,
 ) {
   var memory = copy earlier
   memory.clear_history()
   check_with_model(memory, [])
-  follow_with_model(edit memory, steps)
+  follow_with_model(edit memory, changes)
 }

@@ -1,3 +1,21 @@
+// Other modules' tests generate lists of these, to put a memory through any history.
+pub type Change = heat(Start) | failed(Start, Failure) | record(Part, Outcome?) | reset
+
+// So that records can end, and a start can leave the ring.
+pub type Repeats = Int where 1 <= it <= 9
+
+pub fn apply(edit memory: Memory, change: Change) {
+  match change {
+    :heat(start) => {
+      memory.record_proven_flame()
+      memory.record_success(Start { ..start, failure: none })
+    }
+    :failed(start, failure) => memory.record_failure(start, failure, 3)
+    :record(part, outcome) => memory.record_visit(part, outcome)
+    :reset => memory.reset()
+  }
+}
+
 test "the last allowed attempt locks out, and no earlier one does" (allowed: Attempts) {
   var memory = Memory.new()
   for failed in 0..allowed {

@@ -1,6 +1,6 @@
 import ./desk { line_for }
+import ./memory { Change, Repeats, apply }
 import ./starts { Failure }
-import ./visits { Outcome }
 
 const sound = Start {
   fan_ticks: 18,
@@ -182,34 +182,29 @@ fn check_leak_is_named(memory: Memory, leak: Failure?, latest: Failure?) {
   }
 }
 
-type Step = failed(Start, Failure) | heat | reset | record(Part, Outcome?)
-type Repeats = Int where 1 <= it <= 9  // So that a leak can leave the ring.
-
 test "whatever follows a possible leak, the note names all of its parts until the boiler heats" (
-  steps: List<(Step, Repeats)>,
+  changes: List<(Change, Repeats)>,
 ) {
   first = each(Failure.all.filter(failure => leak_parts(failure) is not none))
   var memory = Memory.new(), leak: Failure? = first, latest: Failure? = first
   memory.record_failure(sound, first, 3)
-  for (step, repeats) in steps {
+  for (change, repeats) in changes {
     for _ in 0..repeats {
-      match step {
-        :failed(start, failure) => {
+      match change {
+        :failed(_, failure) => {
           // Only a false flame can come during a lockout.
           if memory.is_locked() and failure != :false_flame { memory.reset() }
-          memory.record_failure(start, failure, 3)
           latest = failure
           if leak_parts(failure) is not none { leak = failure }
         }
-        :heat => {
+        :heat(_) => {
           memory.reset()
-          memory.record_proven_flame()
-          memory.record_success(sound)
           leak = none
         }
-        :reset => memory.reset()
-        :record(part, outcome) => memory.record_visit(part, outcome)
+        :reset | :record(_, _) => {}
       }
+
+      apply(edit memory, change)
     }
 
     check_leak_is_named(memory, leak, latest)
