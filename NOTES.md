@@ -24,7 +24,7 @@ None.
 
 ## Other rules
 ### Starting and burning
-- A start takes 3 s at rest, up to 5 s each for the fan and the air switch, 14 s for the valve tests, the purge, 0.5 s of spark, up to 3 s of gas and spark, and 3 s of unbroken flame without the spark.
+- A start spends 3 s at rest, and gives the fan and the air switch up to 5 s each. The spark begins 0.5 s before the gas. Until a flame is proven, it has to be unbroken.
 - The fan clears the flue for 10 s after every shutdown and every power-up, and runs on while a false flame lasts. It doesn't start again for a fault that comes back during its own lockout.
 - A flame is at least 1 µA more forward than back, and at least twice as much. Otherwise 2 µA of reverse current is leakage, which stops a start.
 - The photocell never proves a flame. If one that the rod missed goes out, the photocell ends the trial, and the failure is named as if the trial had run its course.
@@ -34,7 +34,7 @@ None.
 - If several things happen on one tick, the first of these counts: a stuck flame circuit, a false flame, a valve that may be passing gas, a stuck air switch, any other failure, and the demand ending.
 
 ### Attempts and lockouts
-- Any failed start uses an attempt, even before ignition. So does an ignition that the power or the demand cuts short, and so does losing the flame, the air or the gas pressure during a burn.
+- A start that fails before ignition still uses an attempt. So does an ignition that the power or the demand cuts short, and so does losing the air or the gas pressure during a burn.
 - Lowering `--attempts` below the failures so far locks out only at the next failure.
 - A press of the reset button has to begin during the lockout. A reset keeps the starts.
 
@@ -52,9 +52,8 @@ None.
 
 ### Folders and memories
 - A script with a mistake isn't run at all.
-- A folder with no memory file is a new boiler. Only `run` makes a missing folder.
+- Only `run` makes a missing folder.
 - A damaged memory loses its starts and its records of visits. Recording a visit then keeps its lockout.
-- If a save fails, `clear` saves the old memory again, since the file may already have been replaced. Only if the disk fails then too can it exit with 3 and leave the boiler cleared.
 - Every earlier version's memory opens, but an earlier version takes any file that this one saves for damaged.
   - One from before visits were recorded has no records, and a poor reading that an earlier version recorded doesn't end a record.
   - One from before notes stayed urgent is urgent only if it's locked out for an urgent cause.
